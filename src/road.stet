@@ -1,0 +1,128 @@
+// The rules of the road. A turn has three parts:
+//
+// 1. The racers steer and show their brake lights, all at once.
+// 2. The commuters drive, all at once.
+// 3. The racers drive, all at once, and may use the room that the commuters have just left.
+//
+// Without that room, a racer could never draw level with a commuter to pass it.
+import ./car { Car, Speed, cruising_speed, restart_delay, ring_size, top_speed }
+
+pub const racer_count = 4
+pub const brake_light_range = 8  // A commuter reacts to brake lights that are this close.
+
+// A racer is a position in the road's list of cars.
+pub type Racer = Int where 0 <= it < racer_count
+pub type Moves = [Move; racer_count]
+
+pub table Move | speed_change: Int {
+  faster       | 1
+  hold         | 0
+  lane         | 0
+  slower       | -1
+  brake        | -2
+}
+
+// The racers come first, and the other cars are commuters. A car keeps its position in the list.
+pub type Road { pub readonly cars: List<Car> } where cars.size >= racer_count
+  claim are_apart(@cars)
+
+// No two cars are on the same square.
+pub spec fn are_apart(cars: [Car]) -> Bool {
+  every i in 0..cars.size {
+    every j in 0..cars.size {
+      if i != j and cars[i].lane == cars[j].lane { cars[i].square != cars[j].square }
+    }
+  }
+}
+
+// Returns none if there are too few cars for the racers, or two are on the same square.
+pub fn Road.of(take cars: List<Car>) -> Road? {
+  if cars.size < racer_count { return none }
+  for i, one in cars {
+    for j, other in cars {
+      if i != j and one.lane == other.lane and one.square == other.square { return none }
+    }
+  }
+
+  Road { cars }
+}
+
+// Plays one turn. The race, the forecasts and the computer drivers all go through here.
+pub fn Road.after(self, moves: Moves) -> Road {
+  // No car enters or leaves, and each moves just as far as its speed says.
+  claim result.cars.size == @cars.size
+  claim every i, now in result.cars { now.square == (@cars[i].square + now.speed) % ring_size }
+
+  // No car reaches or passes another in the lane that they drive in.
+  claim every i, behind in result.cars {
+    every j, ahead in result.cars {
+      if i != j and behind.lane == ahead.lane {
+        behind.speed <= @cars[i].gap_to(@cars[j]) + ahead.speed
+      }
+    }
+  }
+
+  // Nor do cars pass through each other sideways: a lane change needs an empty square.
+  claim every i, now in result.cars {
+    if now.lane != @cars[i].lane {
+      every other in @cars { other.lane != now.lane or other.square != @cars[i].square }
+    }
+  }
+
+  Road { cars: drive_racers(drive_commuters(steer(@cars, moves)), moves) }
+}
+
+fn steer(cars: [Car], moves: Moves) -> List<Car> {
+  List.filled_by(cars.size, i => if i < racer_count {
+    steered(cars[i], moves[i], cars)
+  } else {
+    cars[i]
+  })
+}
+
+fn steered(racer: Car, move: Move, cars: [Car]) -> Car {
+  changes_lane = move == :lane and not racer.has_car_beside(cars)
+  lane = if changes_lane { racer.lane.other } else { racer.lane }
+  Car { ..racer, lane, is_braking: move == :brake }
+}
+
+fn drive_commuters(cars: [Car]) -> List<Car> {
+  List.filled_by(cars.size, i => if i < racer_count {
+    cars[i]
+  } else {
+    commuter_after(cars[i], cars)
+  })
+}
+
+// A commuter knows only how much room it has, and whether the car ahead is braking.
+fn commuter_after(commuter: Car, cars: [Car]) -> Car {
+  room = commuter.room(cars)
+  if room < brake_light_range and is_behind_brake_lights(commuter, room, cars) {
+    return Car { ..commuter, speed: 0, waited: 0, is_held: true }
+  }
+
+  if commuter.speed == 0 and room > 0 and commuter.waited < restart_delay {
+    return Car { ..commuter, waited: commuter.waited + 1, is_held: false }
+  }
+
+  commuter.driven(min(commuter.speed + 1, cruising_speed), room)
+}
+
+fn is_behind_brake_lights(commuter: Car, room: Int, cars: [Car]) -> Bool {
+  cars.any(
+    other => other.is_braking and other.lane == commuter.lane and commuter.gap_to(other) == room
+  )
+}
+
+fn drive_racers(cars: [Car], moves: Moves) -> List<Car> {
+  List.filled_by(cars.size, i => if i < racer_count {
+    racer_after(cars[i], moves[i], cars)
+  } else {
+    cars[i]
+  })
+}
+
+fn racer_after(racer: Car, move: Move, cars: [Car]) -> Car {
+  wanted: Speed = (racer.speed + move.speed_change).clamp(0, top_speed)
+  racer.driven(wanted, racer.room(cars))
+}
