@@ -126,3 +126,48 @@ fn racer_after(racer: Car, move: Move, cars: [Car]) -> Car {
   wanted: Speed = (racer.speed + move.speed_change).clamp(0, top_speed)
   racer.driven(wanted, racer.room(cars))
 }
+
+// If two racers trade cars and moves, every commuter does just what it would have done anyway.
+pub proof fn commuters_treat_racers_alike(
+  road: Road,
+  moves: Moves,
+  traded: Road,
+  traded_moves: Moves,
+  one: Racer,
+  other: Racer,
+) {
+  require traded.cars.size == road.cars.size
+  require every i in 0..road.cars.size { traded.cars[i] == road.cars[trade(i, one, other)] }
+  require every i in 0..racer_count { traded_moves[i] == moves[trade(i, one, other)] }
+
+  claim every i in racer_count..road.cars.size {
+    traded.after(traded_moves).cars[i] == road.after(moves).cars[i]
+  }
+
+  spec size = road.cars.size
+  prove every i in 0..size { road.cars[i] == traded.cars[trade(i, one, other)] }
+  prove every i in 0..size {
+    road.cars[i].has_car_beside(road.cars) == road.cars[i].has_car_beside(traded.cars)
+  }
+
+  spec seen = steer(road.cars, moves)
+  spec traded_seen = steer(traded.cars, traded_moves)
+  prove every i in 0..size { traded_seen[i] == seen[trade(i, one, other)] }
+  prove every i in 0..size { seen[i] == traded_seen[trade(i, one, other)] }
+  prove every i in racer_count..size {
+    commuter_after(seen[i], seen) == commuter_after(seen[i], traded_seen)
+  } by {
+    order_is_ignored(seen[i], seen, traded_seen)
+  }
+}
+
+proof fn order_is_ignored(commuter: Car, cars: [Car], reordered: [Car]) {
+  require every each in cars { reordered.has(each) }
+  require every each in reordered { cars.has(each) }
+
+  claim commuter_after(commuter, cars) == commuter_after(commuter, reordered)
+}
+
+spec fn trade(i: Int, one: Int, other: Int) -> Int {
+  if i == one { other } else if i == other { one } else { i }
+}
