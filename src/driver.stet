@@ -1,0 +1,74 @@
+// Who is racing, and how a computer driver picks a move.
+import ./forecast { forecast }
+import ./race { Race }
+import ./road { Move, Moves, Racer, racer_count }
+import ./timeline { Timeline }
+
+// `foresight` is how many turns a driver plays forward. `spite` is how many squares of its own it
+// would give up to cost its best rival ten. The first row is for when the computer drives for you.
+pub table Driver | title: Str | letter: Str | foresight: Size | spite: Int {
+  you            | "You"      | "Y"         | 16              | 3
+  ada            | "Ada"      | "A"         | 24              | 0
+  bo             | "Bo"       | "B"         | 6               | 0
+  cy             | "Cy"       | "C"         | 20              | 7
+}
+
+pub const player: Racer = 0
+
+pub fn driver_of(racer: Racer) -> Driver { Driver.all[racer] }
+
+// Everybody chooses at once, so the rivals don't get to see the player's move.
+pub fn with_rivals(race: Race, player_move: Move) -> Moves {
+  var moves = [player_move; racer_count]
+  for racer in 0..racer_count {
+    if racer != player { moves[racer] = choose(race, racer) }
+  }
+
+  moves
+}
+
+// Forecasts every pair of moves, and begins on the best pair. A tie goes to the earlier move.
+pub fn choose(race: Race, racer: Racer) -> Move {
+  // A computer driver never parks. Left to its forecasts, it would sometimes block the road for
+  // good.
+  own = race.road().cars[racer]
+  if own.speed == 0 and own.room(race.road().cars) > 0 { return :faster }
+
+  foresight = driver_of(racer).foresight
+  var best = Move.faster, best_score = Int.min_value()
+  for first in Move.all {
+    for second in Move.all {
+      score = prospects(race, racer, forecast(race.road(), racer, [first, second], foresight))
+      if score > best_score {
+        best = first
+        best_score = score
+      }
+    }
+  }
+
+  best
+}
+
+// Adds up how well the racer stands after each turn, so that an early gain counts for more than a
+// late and less certain one. Once the race would be over, the standings stay as they are.
+fn prospects(race: Race, racer: Racer, future: Timeline) -> Int {
+  var distances = race.distances, score = 0
+  for turn in future.turns {
+    if not distances.any(distance => race.is_finish(distance)) {
+      for each in 0..racer_count { distances[each] += turn.road.cars[each].speed }
+    }
+
+    score += 10 * distances[racer] - driver_of(racer).spite * best_rival(distances, racer)
+  }
+
+  score
+}
+
+fn best_rival(distances: [Size], racer: Racer) -> Size {
+  var best: Size = 0
+  for each, distance in distances {
+    if each != racer { best = max(best, distance) }
+  }
+
+  best
+}

@@ -1,0 +1,35 @@
+import ./helpers { inner, outer, road_of, solo_road }
+import ./start { starting_road }
+
+test "on an open road, a driver speeds up" {
+  expect choose(Race(solo_road(inner(0), []), 3), 0) == :faster
+}
+
+test "a driver steers around a stopped car before it has to slow down" {
+  var race = Race(road_of([inner(0, 5), inner(13, 0), outer(58, 0), outer(59, 0)]), 3)
+  for _ in 0..4 { race.play([choose(race, 0), :hold, :hold, :hold]) }
+  expect race.distances[0] == 20
+}
+
+test "spite counts against the best rival, and not the others" {
+  race = Race(road_of([inner(0, 5), outer(0, 1), inner(30, 2), outer(30, 3)]), 3)
+  var future = Timeline(race.road())
+  future.play([:hold; 4])
+  expect prospects(race, 1, future) == 10 * 1
+  expect prospects(race, 3, future) == 10 * 3 - 7 * 5
+}
+
+// On these roads, a rival once stopped beside the player's queue and never moved again.
+test "the rivals finish even if the player parks" {
+  var race = Race(starting_road(each(22, 50, 80)), 3)
+  while not race.is_over() {
+    expect race.turn() < 150
+    race.play(with_rivals(race, :brake))
+  }
+}
+
+test "playing the traffic forward beats holding the pedal down" {
+  var race = Race(starting_road(each(1, 2, 3)), 2)
+  while not race.is_over() { race.play(with_rivals(race, :faster)) }
+  expect not race.has_won(player)
+}
