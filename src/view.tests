@@ -1,0 +1,33 @@
+import ./helpers { inner, outer, road_of, solo, solo_road }
+
+test "the road shows racers by letter, and commuters by how fast they're going" {
+  expect road_lines(solo_road(inner(0), [inner(2, 0), inner(4, 2), outer(1)])) == [
+    "inner |Y.#.-.......................................................|",
+    "outer |.>.......................................................ABC|",
+  ]
+}
+
+test "a blocked lane change is shown before and after it's tried" {
+  var race = Race(solo_road(inner(0), [inner(1), outer(0)]), 2)
+  expect prompt_lines(race) == [
+    "Lap 1 of 2. Squares driven: You 0, Ada 0, Bo 0, Cy 0",
+    "Your speed is 3. Next: faster 3, hold 3, lane blocked, slower 2, brake 1?",
+  ]
+
+  race.play(solo(:lane))
+  expect turn_lines(race.history, 1)[0] == "Turn 1: You lane (blocked), Ada hold, Bo hold, Cy hold"
+}
+
+fn steady_result(speeds: [Int; 4]) -> List<Text> {
+  cars = [inner(0, speeds[0]), outer(0, speeds[1]), inner(30, speeds[2]), outer(30, speeds[3])]
+  var race = Race(road_of(cars), 1)
+  while not race.is_over() { race.play([:hold; 4]) }
+  result_lines(race)
+}
+
+test "the result names every winner, and lists the racers in order" {
+  expect steady_result([3, 4, 4, 5])
+    == ["Cy wins in 12 turns!", "Squares driven: Cy 60, Ada 48, Bo 48, You 36"]
+  expect steady_result([5, 4, 4, 4])[0] == "You win in 12 turns!"
+  expect steady_result([5, 5, 4, 4])[0] == "You and Ada tie for the win in 12 turns!"
+}
