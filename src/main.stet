@@ -1,14 +1,14 @@
 // The Jam Comes Around: a ring-road race, played one line at a time.
 import cli
-import ./driver { choose, player, with_rivals }
-import ./race { Laps, Race }
-import ./start { starting_road }
-import ./view
+import io
+import ./game { Game }
+import ./race { Laps }
 
 // Race three computer drivers around a crowded ring road.
 data Options {
   seed: u32?,      // which road to race on (a random one if left out)
   laps: Laps = 3,  // how many laps to race
+  watch: Bool,     // let the computer drive your car too
 }
 
 Options is cli.Cli
@@ -17,17 +17,29 @@ fn print(lines: [Text]) {
   for line in lines { Console.print(line) }
 }
 
+// The end of the input counts as quitting.
+fn play(edit game: Game) {
+  var input = io.stdin()
+  while not game.is_over() {
+    print(game.prompt())
+    line = input.read_line() else return
+    print(game.respond(line.utf8_lossy()))
+  }
+}
+
 fn main() -> u8 {
   options = cli.read<Options>("jam") catch e { return cli.report(e) }
   seed = options.seed else u32(Random.below(100_000))
-  var race = Race(starting_road(seed), options.laps)
+  var game = Game(seed, options.laps)
   Console.print("The Jam Comes Around, seed {seed}")
-  print(view.road_lines(race.road()))
-  while not race.is_over() {
-    race.play(with_rivals(race, choose(race, player)))
-    print(view.turn_lines(race.history, race.turn()))
+  print(game.opening())
+
+  if options.watch {
+    while not game.is_over() { print(game.watch_turn()) }
+  } else {
+    play(edit game) catch e { return io.report(1, "jam: {e}") }
   }
 
-  print(view.result_lines(race))
+  print(game.closing())
   0
 }

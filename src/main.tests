@@ -5,9 +5,9 @@ fn with_game(scene: fn()) { scenarios.run(main, autostart: false, scene) }
 
 test "a seed repeats a race, and a race without one says which it drew" with scenarios {
   with_game(() => {
-    first = run_command("--laps 1").stdout
+    first = run_command("--watch --laps 1").stdout
     seed = first.lines()[0].cut_last(' ').1 else panic("the title ends with the seed")
-    expect run_command("--laps 1 --seed {seed}").stdout == first
+    expect run_command("--watch --laps 1 --seed {seed}").stdout == first
   })
 }
 
@@ -15,5 +15,30 @@ test "a bad option is refused" with scenarios {
   with_game(() => {
     refusal = run_command(each("--laps 0", "--laps x", "--seed -1", "--fly"))
     expect refusal.exit_code == 2 and refusal.stdout == ""
+  })
+}
+
+fn turns_in(output: Str) -> Int { output.lines().count(line => line.starts_with("Turn ")) }
+
+test "moves take a turn each, and help and slips take none" with scenarios {
+  with_game(() => {
+    played = run_command("--seed 1", input: "ff\nhelp\nffx\n\nbrake\r\nquit\nf\n")
+    expect played.exit_code == 0 and turns_in(played.stdout) == 4
+    expect played.stdout.contains("That isn't a move or a command.")
+    expect played.stdout.contains("Turn 4: You brake,")
+    expect played.stdout.contains("You left the race after 4 turns.")
+  })
+}
+
+test "the end of the input counts as quitting" with scenarios {
+  with_game(() => {
+    expect run_command("--seed 1", input: "f") == run_command("--seed 1", input: "f\nquit\n")
+  })
+}
+
+test "nobody drives on after the finish" with scenarios {
+  with_game(() => {
+    output = run_command("--seed 1 --laps 1", input: "{"f".repeat(99)}\nf\n").stdout
+    expect turns_in(output) <= 20 and output.contains(" in {turns_in(output)} turns!")
   })
 }

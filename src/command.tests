@@ -1,0 +1,10 @@
+expect parse_command("") == :drive([:faster])
+expect parse_command(" Brake ") == :drive([:brake])
+expect parse_command("fhlsb") == :drive([:faster, :hold, :lane, :slower, :brake])
+expect parse_command("lane FF") == :drive([:lane, :faster, :faster])
+expect parse_command("help") == :help
+expect parse_command("q") == :quit
+
+test "a line with a slip in it makes no move at all" {
+  expect parse_command(each("ffx", "f break", "quit now", "3", "fé")) is none
+}

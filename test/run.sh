@@ -1,0 +1,32 @@
+#!/bin/sh
+# Plays the built program, $PROGRAM, through pipes.
+set -eu
+
+# The prompt has to arrive before the program waits for a move.
+mkfifo moves screen
+timeout 30 "$PROGRAM" --seed 1 < moves > screen &
+game=$!
+exec 3> moves 4< screen
+
+read_until() {
+  while read -r line <&4; do
+    case "$line" in "$1"*) return ;; esac
+  done
+  echo "the output ended before '$1'"
+  exit 1
+}
+
+read_until 'Your speed is 3.'
+echo brake >&3
+read_until 'Your speed is 1.'
+printf '\377\033[2J\n' >&3
+read_until "That isn't a move"
+echo quit >&3
+read_until 'You left the race after 1 turn.'
+wait "$game"
+
+# Computer drivers always get to the finish.
+for seed in $(seq 1 40); do
+  timeout 30 "$PROGRAM" --watch --seed "$seed" > out
+  grep -q 'turns!$' out || { echo "nobody won on seed $seed"; exit 1; }
+done
