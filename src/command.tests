@@ -2,6 +2,7 @@ expect parse_command("") == :drive([:faster])
 expect parse_command(" Brake ") == :drive([:brake])
 expect parse_command("fhlsb") == :drive([:faster, :hold, :lane, :slower, :brake])
 expect parse_command("lane FF") == :drive([:lane, :faster, :faster])
+expect parse_command("chart") == :chart
 expect parse_command("help") == :help
 expect parse_command("q") == :quit
 

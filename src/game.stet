@@ -1,10 +1,12 @@
 // The conversation with the player: a line comes in, and lines go out.
+import ./chart { chart_lines, news_lines }
 import ./command { parse_command }
 import ./driver { choose, player, with_rivals }
 import ./race { Laps, Race }
 import ./road { Move }
 import ./start { starting_road }
 import ./view
+import ./waves { Tracer }
 
 const help: Str = """
   You (Y) race Ada (A), Bo (B) and Cy (C). Each of you counts laps from your own starting square.
@@ -18,12 +20,16 @@ const help: Str = """
     s, slower    ease off by 1
     b, brake     slow by 2, and show brake lights to a commuter right behind, up to 8 squares back
     fflf         make several moves in a row
+    chart        trace the waves so far
     help, quit
   """
 
-pub type Game { race: Race, has_quit: Bool = false }
+pub type Game { race: Race, tracer: Tracer, has_quit: Bool = false }
 
-pub fn Game.new(seed: u32, laps: Laps) -> Game { Game { race: Race(starting_road(seed), laps) } }
+pub fn Game.new(seed: u32, laps: Laps) -> Game {
+  start = starting_road(seed)
+  Game { race: Race(start, laps), tracer: Tracer(start) }
+}
 
 pub fn Game.is_over(self) -> Bool { @has_quit or @race.is_over() }
 
@@ -36,6 +42,7 @@ pub fn Game.respond(edit self, line: Str) -> List<Text> {
     parse_command(line) else return ["That isn't a move or a command. Try f, h, l, s, b or help."]
   match command {
     :drive(moves) => @drive(moves)
+    :chart => @chart()
     :help => help_lines()
     :quit => {
       @has_quit = true
@@ -47,7 +54,9 @@ pub fn Game.respond(edit self, line: Str) -> List<Text> {
 // Lets the computer make the player's next move.
 pub fn Game.watch_turn(edit self) -> List<Text> { @drive([choose(@race, player)]) }
 
-pub fn Game.closing(self) -> List<Text> { [""] + view.result_lines(@race) }
+pub fn Game.closing(self) -> List<Text> { @chart() + [""] + view.result_lines(@race) }
+
+fn Game.chart(self) -> List<Text> { [""] + chart_lines(@tracer.waves, @race.turn()) }
 
 // Moves that are left over at the finish aren't made.
 fn Game.drive(edit self, moves: [Move]) -> List<Text> {
@@ -55,7 +64,9 @@ fn Game.drive(edit self, moves: [Move]) -> List<Text> {
   for move in moves {
     if @race.is_over() { break }
     @race.play(with_rivals(@race, move))
-    lines += [""] + view.turn_lines(@race.history, @race.turn())
+    turn = @race.turn()
+    @tracer.follow(@race.history.road_at(turn - 1), @race.history.turns[turn - 1])
+    lines += [""] + view.turn_lines(@race.history, turn) + news_lines(@tracer.waves, turn)
   }
 
   lines
