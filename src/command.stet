@@ -1,7 +1,7 @@
 // Reads what the player typed.
 import ./road { Move }
 
-pub type Command = drive(List<Move>) | chart | help | quit
+pub type Command = drive(List<Move>) | look(List<Move>) | chart | help | quit
 
 // Returns none if any part of the line isn't understood, so that a slip never costs a turn.
 pub fn parse_command(line: Str) -> Command? {
@@ -9,6 +9,7 @@ pub fn parse_command(line: Str) -> Command? {
   words = lowered.words().list()
   match words {
     [] => :drive([:faster])
+    ["look", ..] => :look(try parse_moves(words[1..]))
     ["chart"] => :chart
     ["help"] | ["?"] => :help
     ["quit"] | ["q"] => :quit

@@ -1,22 +1,27 @@
 // Plays the traffic forward. Commuters are predictable, so only the racers' moves are guessed.
 import ./car { Car, ring_size }
-import ./road { Move, Racer, Road, racer_count }
+import ./road { Move, Moves, Racer, Road, racer_count }
 import ./timeline { Timeline }
 
-// One racer follows the plan for as long as it lasts. Every other move is a racer's habit.
+// One racer follows the plan for as long as it lasts.
 pub fn forecast(road: Road, racer: Racer, plan: [Move], turns: Size) -> Timeline {
   claim result.start == road and result.turns.size == turns
   claim every i in 0..min(plan.size, turns) { result.turns[i].moves[racer] == plan[i] }
 
   var future = Timeline(road)
   for turn in 0..turns {
-    var moves = [Move.hold; racer_count]
-    for each in 0..racer_count { moves[each] = habit(future.now(), each) }
-    if turn < plan.size { moves[racer] = plan[turn] }
-    future.play(moves)
+    future.play(assumed_moves(future.now(), racer, plan.get(turn)))
   }
 
   future
+}
+
+// Guesses a turn's moves. Apart from the one that's planned, each is the racer's habit.
+pub fn assumed_moves(road: Road, racer: Racer, planned: Move?) -> Moves {
+  var moves = [Move.hold; racer_count]
+  for each in 0..racer_count { moves[each] = habit(road, each) }
+  if planned is some(move) { moves[racer] = move }
+  moves
 }
 
 // What a racer does without thinking: it speeds up, unless it's hemmed in and the other lane is

@@ -2,11 +2,15 @@
 import ./chart { chart_lines, news_lines }
 import ./command { parse_command }
 import ./driver { choose, player, with_rivals }
+import ./forecast { assumed_moves }
 import ./race { Laps, Race }
-import ./road { Move }
+import ./road { Move, Moves }
 import ./start { starting_road }
 import ./view
 import ./waves { Tracer }
+
+const drawn_turns = 5     // `look` draws this many turns, or the whole plan if that's longer.
+const outlook_turns = 20  // It then sums up this many more, which is about a lap.
 
 const help: Str = """
   You (Y) race Ada (A), Bo (B) and Cy (C). Each of you counts laps from your own starting square.
@@ -20,6 +24,7 @@ const help: Str = """
     s, slower    ease off by 1
     b, brake     slow by 2, and show brake lights to a commuter right behind, up to 8 squares back
     fflf         make several moves in a row
+    look bff     forecast the traffic if you made those moves, without making them
     chart        trace the waves so far
     help, quit
   """
@@ -42,6 +47,7 @@ pub fn Game.respond(edit self, line: Str) -> List<Text> {
     parse_command(line) else return ["That isn't a move or a command. Try f, h, l, s, b or help."]
   match command {
     :drive(moves) => @drive(moves)
+    :look(plan) => @look(plan)
     :chart => @chart()
     :help => help_lines()
     :quit => {
@@ -63,13 +69,45 @@ fn Game.drive(edit self, moves: [Move]) -> List<Text> {
   var lines = List<Text>()
   for move in moves {
     if @race.is_over() { break }
-    @race.play(with_rivals(@race, move))
-    turn = @race.turn()
-    @tracer.follow(@race.history.road_at(turn - 1), @race.history.turns[turn - 1])
-    lines += [""] + view.turn_lines(@race.history, turn) + news_lines(@tracer.waves, turn)
+    @play(with_rivals(@race, move))
+    lines += @latest_turn_lines()
   }
 
   lines
+}
+
+// Plays on in a copy of the game, so that a forecast can differ from the race only by its moves.
+fn Game.look(self, plan: [Move]) -> List<Text> {
+  var future = copy self, later = List<Text>()
+  var lines: List<Text> = ["Forecast. The moves that you didn't give are only guesses."]
+  drawn = max(plan.size, drawn_turns)
+  for ahead in 0..drawn + outlook_turns {
+    if future.race.is_over() { break }
+    future.play(assumed_moves(future.race.road(), player, plan.get(ahead)))
+    turn = future.race.turn()
+    if ahead < drawn {
+      lines += future.latest_turn_lines()
+    } else {
+      later += news_lines(future.tracer.waves, turn).map(news => "  Turn {turn}: {news.trim()}")
+    }
+  }
+
+  if not later.is_empty() { lines += ["", "Later:"] + later }
+  lines += ["", "Squares driven by turn {future.race.turn()}: {view.standings(future.race)}"]
+  [""] + lines.map(line => if line.is_empty() { "~" } else { "~ {line}" }) + [""]
+}
+
+fn Game.play(edit self, moves: Moves) {
+  proved require not @race.is_over()
+
+  @race.play(moves)
+  turn = @race.turn()
+  @tracer.follow(@race.history.road_at(turn - 1), @race.history.turns[turn - 1])
+}
+
+fn Game.latest_turn_lines(self) -> List<Text> {
+  turn = @race.turn()
+  [""] + view.turn_lines(@race.history, turn) + news_lines(@tracer.waves, turn)
 }
 
 fn help_lines() -> List<Text> { help.lines().map(line => "{line}") }
