@@ -46,8 +46,8 @@ pub fn chart_lines(waves: [Wave], turns: Size) -> List<Text> {
   if waves.is_empty() { return ["Nobody has started a wave."] }
 
   var lines: List<Text> = [
-    "Time runs down the chart, and traffic to the right. Each wave is drawn in its author's",
-    "letter, from a capital where it began. A * is where it caught a racer.",
+    "Time runs down the chart, and traffic to the right. Each wave is drawn in its",
+    "author's letter, from a capital where it began. A * is where it caught a racer.",
   ]
 
   for lane in Lane.all { lines += [""] + lane_lines(waves, lane, turns) }
@@ -92,14 +92,14 @@ fn mark(edit rows: [List<Text>], spot: Spot, symbol: Str) {
 }
 
 fn table_lines(waves: [Wave]) -> List<Text> {
-  var lines: List<Text> = [" wave  began when      on turn  lane    turns  squares back  caught"]
+  var lines: List<Text> = [" wave  began when   on turn  lane   turns  squares back  caught"]
   for i, wave in waves {
     cells: List<Text> = [
       "{i + 1}".pad_start(5),
-      "{driver_of(wave.cause.author).title} {verb(wave.cause.act)}".pad_end(14),
+      "{driver_of(wave.cause.author).title} {verb(wave.cause.act)}".pad_end(11),
       "{wave.cause.turn}".pad_start(7),
       wave.cause.lane.name,
-      "{wave.last_turn() - wave.first_turn() + 1}".pad_start(6),
+      "{wave.last_turn() - wave.first_turn() + 1}".pad_start(5),
       "{wave.reach()}".pad_start(12),
       victims(wave),
     ]

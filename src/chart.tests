@@ -33,9 +33,9 @@ test "the chart draws each wave in its author's letter, and lists it" {
     "    7 |                                                         **y|",
     "      +------------------------------------------------------------+",
     "",
-    " wave  began when      on turn  lane    turns  squares back  caught",
-    "    1  You braked            1  outer       7             2  You, Bo x2",
-    "    2  Cy cut in             3  outer       1             0  Cy",
+    " wave  began when   on turn  lane   turns  squares back  caught",
+    "    1  You braked         1  outer      7             2  You, Bo x2",
+    "    2  Cy cut in          3  outer      1             0  Cy",
   ]
 }
 

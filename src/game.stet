@@ -13,20 +13,24 @@ const drawn_turns = 5     // `look` draws this many turns, or the whole plan if 
 const outlook_turns = 20  // It then sums up this many more, which is about a lap.
 
 const help: Str = """
-  You (Y) race Ada (A), Bo (B) and Cy (C). Each of you counts laps from your own starting square.
-  Traffic runs left to right, and wraps around. A commuter is > cruising, - slow or # stopped.
-  Commuters cruise at 3, stop dead behind brake lights, and wait two turns before they restart.
-  Nobody crashes: a car with too little room goes as far as it can, and that's its new speed.
+  You (Y) race Ada (A), Bo (B) and Cy (C) around a ring of 60 squares a lap.
+  Each of you counts laps from your own starting square. Traffic runs to the
+  right, and wraps around. A commuter is > cruising at 3, - slow or # stopped.
+  Commuters stop dead behind brake lights, and wait two turns to restart.
+  They move before you do. Nobody crashes: a car that's short of room goes as
+  far as it can, and that's its new speed.
 
-    f, faster    speed up by 1, to at most 5 (an empty line does this too)
-    h, hold      keep your speed
-    l, lane      keep your speed and change lane, if the square beside you is empty
-    s, slower    ease off by 1
-    b, brake     slow by 2, and show brake lights to a commuter right behind, up to 8 squares back
-    fflf         make several moves in a row
-    look bff     forecast the traffic if you made those moves, without making them
-    chart        trace the waves so far
+    f, faster   speed up by 1, to at most 5 (an empty line does this too)
+    h, hold     keep your speed
+    l, lane     keep your speed and change lane, if the square beside is empty
+    s, slower   ease off by 1
+    b, brake    slow by 2, and show brake lights to the next car within 8 squares
+    fflf        make several moves in a row
+    look bff    forecast the traffic after those moves, without making them
+    chart       trace the waves so far
     help, quit
+
+  The prompt says how many squares each move would probably take you.
   """
 
 pub type Game { race: Race, tracer: Tracer, has_quit: Bool = false }

@@ -47,6 +47,6 @@ test "the player's wave is in the news, the chart and the closing chart" with sc
   with_game(() => {
     output = run_command("--seed 1", input: "b\nchart\n").stdout
     expect output.contains("\n  You braked, and started wave 1.\n")
-    expect output.count("\n    1  You braked            1  inner") == 2 and turns_in(output) == 1
+    expect output.count("\n    1  You braked         1  inner") == 2 and turns_in(output) == 1
   })
 }
