@@ -144,11 +144,9 @@ pub proof fn commuters_treat_racers_alike(
     traded.after(traded_moves).cars[i] == road.after(moves).cars[i]
   }
 
+  // Before and after steering, the two roads hold the same cars in a different order.
   spec size = road.cars.size
   prove every i in 0..size { road.cars[i] == traded.cars[trade(i, one, other)] }
-  prove every i in 0..size {
-    road.cars[i].has_car_beside(road.cars) == road.cars[i].has_car_beside(traded.cars)
-  }
 
   spec seen = steer(road.cars, moves)
   spec traded_seen = steer(traded.cars, traded_moves)
@@ -156,16 +154,7 @@ pub proof fn commuters_treat_racers_alike(
   prove every i in 0..size { seen[i] == traded_seen[trade(i, one, other)] }
   prove every i in racer_count..size {
     commuter_after(seen[i], seen) == commuter_after(seen[i], traded_seen)
-  } by {
-    order_is_ignored(seen[i], seen, traded_seen)
   }
-}
-
-proof fn order_is_ignored(commuter: Car, cars: [Car], reordered: [Car]) {
-  require every each in cars { reordered.has(each) }
-  require every each in reordered { cars.has(each) }
-
-  claim commuter_after(commuter, cars) == commuter_after(commuter, reordered)
 }
 
 spec fn trade(i: Int, one: Int, other: Int) -> Int {
