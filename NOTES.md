@@ -14,3 +14,22 @@
 4. If the drivers make the choices that a forecast assumed, it comes true square for square.
 5. Every jam is traced to the racer who started it. Traffic that nobody disturbs never jams.
 6. The first racer to finish the laps wins, and nobody drives on after that.
+
+## Other rules that a player would notice
+- In a turn, the racers steer, then the commuters drive, and then the racers drive. So a racer can
+  use room that a commuter has just left, but not room that another racer is leaving.
+- A car that's short of room goes as far as it can, and that's its new speed.
+- Commuters never change lane, and gain 1 speed a turn. A stopped one waits for two turns with room
+  ahead, and brake lights make it begin that wait again.
+- A blocked lane change uses the turn, and holds the speed.
+- If several racers finish on one turn, the farthest wins. Racers who are level share the win.
+- A line with any slip in it makes no move. Moves that are left over at the finish are dropped.
+- The end of the input counts as `quit`. Both print the closing chart, and exit with 0.
+- Rivals don't see your move before they choose theirs, and `look` doesn't see theirs. It guesses
+  that a racer speeds up, or pulls out if it's hemmed in and the other lane is more open.
+- `look` draws 5 turns, or the whole plan if that's longer, and then lists 20 more turns' waves.
+- A computer driver who is stopped always moves off once there's room. A player may park, and by
+  weaving at a standstill may even block both lanes for good. There's no limit on turns.
+- A wave is counted once it has stopped a commuter. Its author is the racer who braked, cut in, or
+  dawdled (stayed below 3 by choice). A racer who joins a queue only passes on that queue's wave.
+- A racer is caught in a wave when one of its cars holds the racer below speed 3.
