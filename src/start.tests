@@ -1,4 +1,3 @@
-import arrays
 import ./road { Move }
 
 test "four racers start a quarter lap apart, among sixteen commuters" (seed: u64) {
@@ -18,12 +17,12 @@ test "traffic never slows if the racers stay in lane and off the brakes" (
 ) {
   var road = starting_road(seed)
   for hurry in hurries {
-    road = road.after(arrays.map(hurry, is_hurrying => if is_hurrying {
-      Move.faster
-    } else {
-      Move.hold
-    }))
+    var moves = [Move.hold; 4]
+    for racer, is_hurrying in hurry {
+      if is_hurrying { moves[racer] = :faster }
+    }
 
+    road = road.after(moves)
     expect road.cars.all(each => each.speed >= 3)
   }
 }
