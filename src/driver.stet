@@ -19,6 +19,13 @@ pub fn driver_of(racer: Racer) -> Driver { Driver.all[racer] }
 
 // Everybody chooses at once, so the rivals don't get to see the player's move.
 pub fn with_rivals(race: Race, player_move: Move) -> Moves {
+  claim result[player] == player_move
+
+  // Each rival's move is worked out from the race so far, and from nothing else.
+  claim every racer in 0..racer_count {
+    if racer != player { result[racer] == choose(race, racer) }
+  }
+
   var moves = [player_move; racer_count]
   for racer in 0..racer_count {
     if racer != player { moves[racer] = choose(race, racer) }

@@ -58,3 +58,19 @@ test "a forecast says who will meet a wave, and stops at the finish" {
   expect lines.has("~ Squares driven by turn 15: Ada 61, Bo 60, Cy 50, You 41")
   expect not game.is_over()
 }
+
+test "rivals do the same whatever the player types, even later on the line" (
+  seed: u32,
+  opening: [Letter; 6],
+  later: Letter,
+) {
+  var game = Game(seed, 3)
+  _ = game.respond(word(opening))
+  unseen = [1, 2, 3].map(rival => choose(game.race, rival))
+  for move in Move.all {
+    var played = copy game
+    _ = played.respond("{move.name} {later.name}")
+    moves = played.race.history.turns[6].moves
+    expect moves[player] == move and moves[1..] == unseen
+  }
+}
