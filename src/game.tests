@@ -1,3 +1,5 @@
+import ./forecast { forecast }
+
 type Letter = f | h | l | s | b
 
 fn word(letters: [Letter]) -> Text { letters.map(letter => letter.name).join("") }
@@ -73,4 +75,71 @@ test "rivals do the same whatever the player types, even later on the line" (
     moves = played.race.history.turns[6].moves
     expect moves[player] == move and moves[1..] == unseen
   }
+}
+
+// Makes the moves that a forecast assumes in a real game, and words what that game reports as
+// `look` should. The turns are counted here, and the distances are added up from the squares.
+fn reported_race(take game: Game, plan: [Move]) -> List<Text> {
+  drawn = max(plan.size, 5)
+  first_turn = game.race.turn() + 1
+  var lines = List<Text>(), later = List<Text>(), last_turn = first_turn - 1
+  var driven = copy game.race.distances
+  for i, guess in forecast(game.race.road(), player, plan, drawn + 20).turns {
+    if driven.any(distance => distance >= game.race.laps * 60) { break }
+    before = copy game.race.road().cars
+    game.play(guess.moves)
+    last_turn = first_turn + i
+    for racer, now in game.race.road().cars[..4] {
+      driven[racer] += (now.square - before[racer].square).floor_mod(60)
+    }
+
+    report = game.latest_turn_lines()
+    if i < drawn {
+      lines += report
+    } else {
+      // The news comes after a blank line, the moves and the two lanes.
+      later += report[4..].map(news => "  Turn {last_turn}: {news.trim()}")
+    }
+  }
+
+  if not later.is_empty() { lines += ["", "Later:"] + later }
+  names = ["You", "Ada", "Bo", "Cy"]
+  totals =
+    [0, 1, 2, 3].sorted_by(racer => -driven[racer]).map(racer => "{names[racer]} {driven[racer]}")
+
+  lines + ["", "Squares driven by turn {last_turn}: {totals.join(", ")}"]
+}
+
+type FewLaps = Int where 1 <= it <= 3
+type FewMoves = List<Move> where it.size <= 10
+
+test "every line of a forecast is what a race with the same moves reports" (
+  seed: u32,
+  laps: FewLaps,
+  opening: FewMoves,
+  plan: FewMoves,
+) {
+  var game = Game(seed, laps)
+  _ = game.drive(opening)
+  shown = game.respond("look {plan.map(move => move.name).join(" ")}")
+  expect shown[2..shown.size - 1]
+    == reported_race(game, plan).map(line => if line == "" { "~" } else { "~ {line}" })
+}
+
+test "the prompt says how far each move takes the player, if the rivals do as guessed" (
+  seed: u32,
+  opening: FewMoves,
+) {
+  var game = Game(seed, 3)
+  _ = game.drive(opening)
+  own = game.race.road().cars[player]
+  outcomes = Move.all.map(move => {
+    var played = copy game
+    played.play(assumed_moves(game.race.road(), player, move))
+    now = played.race.road().cars[player]
+    if move == :lane and now.lane == own.lane { return "lane blocked" }
+    "{move.name} {(now.square - own.square).floor_mod(60)}"
+  })
+
+  expect game.prompt()[1] == "Your speed is {own.speed}. Next: {outcomes.join(", ")}?"
 }

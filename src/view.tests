@@ -1,10 +1,27 @@
 import ./helpers { inner, outer, road_of, solo, solo_road }
+import ./start { starting_road }
 
 test "the road shows racers by letter, and commuters by how fast they're going" {
   expect road_lines(solo_road(inner(0), [inner(2, 0), inner(4, 2), outer(1)])) == [
     "inner |Y.#.-.......................................................|",
     "outer |.>.......................................................ABC|",
   ]
+}
+
+test "each turn shows every car on its own square, and nothing else" (
+  seed: u32,
+  turns: List<[Move; 4]>,
+) {
+  var timeline = Timeline(starting_road(seed))
+  for moves in turns { timeline.play(moves) }
+  for i, turn in timeline.turns {
+    lanes = turn_lines(timeline, i + 1)[1..].map(line => "{line[7..67]}")
+    expect lanes.sum(lane => lane.count(".")) == 120 - 20
+    for number, each in turn.road.cars {
+      expected = if number < 4 { "YABC"[number] } else { "#-->"[each.speed] }
+      expect lanes[Int(each.lane)][each.square] == expected
+    }
+  }
 }
 
 test "a blocked lane change is shown before and after it's tried" {
