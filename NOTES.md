@@ -31,5 +31,7 @@
 - A computer driver who is stopped always moves off once there's room. A player may park, and by
   weaving at a standstill may even block both lanes for good. There's no limit on turns.
 - A wave is counted once it has stopped a commuter. Its author is the racer who braked, cut in, or
-  dawdled (stayed below 3 by choice). A racer who joins a queue only passes on that queue's wave.
+  dawdled (stayed below 3 by choice). A racer who joins a queue only passes on that queue's wave,
+  whatever move it makes while it has no room to go faster.
+- A stopped commuter stays in the wave that stopped it until it moves, whoever acts ahead of it.
 - A racer is caught in a wave when one of its cars holds the racer below speed 3.

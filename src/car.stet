@@ -23,7 +23,7 @@ pub data Car {
   speed: Speed = cruising_speed,  // How far it moved in the last turn.
   waited: Wait = 0,
   is_braking: Bool = false,  // Its brake lights are on.
-  is_held: Bool = false,     // The car ahead kept it slower than it meant to go.
+  is_held: Bool = false,     // The car ahead kept it from going any faster.
 }
 
 // Counts the squares between two cars, going forward. A car is nearly a whole lap behind itself.

@@ -1,6 +1,9 @@
-// Small roads for the tests.
+// Small roads and long races for the tests.
+import random
 import ./car { Car, Speed, Square }
 import ./road { Move, Moves, Road }
+import ./timeline { Timeline }
+import ./waves { Tracer, Wave }
 
 pub fn inner(square: Square, speed: Speed = 3) -> Car { Car { lane: :inner, square, speed } }
 pub fn outer(square: Square, speed: Speed = 3) -> Car { Car { lane: :outer, square, speed } }
@@ -14,3 +17,26 @@ pub fn solo_road(racer: Car, commuters: [Car]) -> Road {
 }
 
 pub fn solo(move: Move) -> Moves { [move, :hold, :hold, :hold] }
+
+// Plays these turns, and then `more` in which every racer speeds up.
+pub fn traced(start: Road, turns: [Moves], more: Size = 0) -> (Timeline, List<Wave>) {
+  var history = Timeline(start), tracer = Tracer(start)
+  for i, moves in turns + List.filled(more, [Move.faster; 4]) {
+    history.play(moves)
+    tracer.follow(history.road_at(i), history.turns[i])
+  }
+
+  (history, tracer.waves)
+}
+
+// Draws a long run of moves. The higher `calm` is, the more of them just speed up.
+pub fn random_turns(seed: u32, calm: u8) -> List<Moves> {
+  var rng = random.new(seed), turns = List.filled(80, [Move.faster; 4])
+  for edit moves in turns {
+    for edit move in moves {
+      if rng.below(1 + calm % 8) == 0 { move = Move.all[rng.below(5)] }
+    }
+  }
+
+  turns
+}

@@ -124,7 +124,10 @@ fn drive_racers(cars: [Car], moves: Moves) -> List<Car> {
 
 fn racer_after(racer: Car, move: Move, cars: [Car]) -> Car {
   wanted: Speed = (racer.speed + move.speed_change).clamp(0, top_speed)
-  racer.driven(wanted, racer.room(cars))
+  room = racer.room(cars)
+
+  // A racer with no room to go faster is held, whether or not it tried to.
+  Car { ..racer.driven(wanted, room), is_held: room <= min(wanted, racer.speed) }
 }
 
 // If two racers trade cars and moves, every commuter does just what it would have done anyway.

@@ -43,7 +43,8 @@ test "a racer can't count on another racer moving off" {
 }
 
 test "a lane change keeps the speed, and needs an empty square" {
-  expect solo_road(inner(9), [outer(10)]).after(solo(:lane)).cars[0] == outer(12)
+  expect solo_road(inner(9), [outer(10)]).after(solo(:lane)).cars[0]
+    == Car { ..outer(12), is_held: true }
   expect solo_road(inner(9), [outer(9)]).after(solo(:lane)).cars[0] == inner(12)
 }
 

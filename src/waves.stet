@@ -35,11 +35,11 @@ pub fn Tracer.follow(edit self, before: Road, turn: Turn) {
     @note_act(racer, turn.moves[racer], before.cars[racer], cars[racer])
   }
 
-  // The first pass lets a racer who joins a queue pass on its cause, rather than start a new wave.
-  // The others are in the order that the cars drove.
-  @spread(cars, i => i < racer_count)
+  // A racer who joins a queue passes on its cause, rather than start a new wave. That takes a pass
+  // for each racer, since they may all stand nose to tail.
+  for _ in 0..racer_count { @spread(cars, i => i < racer_count) }
 
-  // A stopped one keeps its cause.
+  // The rest is in the order that the cars drove. A stopped commuter keeps its cause.
   @spread(cars, i => i >= racer_count and before.cars[i].speed > 0)
   @spread(cars, i => i < racer_count)
 

@@ -1,31 +1,6 @@
-import random
-import ./helpers { inner, outer, road_of }
+import ./helpers { inner, outer, random_turns, road_of, traced }
 import ./road { Moves }
 import ./start { starting_road }
-import ./timeline { Timeline }
-
-// Plays these turns, and then `more` in which every racer speeds up.
-fn traced(start: Road, turns: [Moves], more: Size = 0) -> (Timeline, List<Wave>) {
-  var history = Timeline(start), tracer = Tracer(start)
-  for i, moves in turns + List.filled(more, [Move.faster; 4]) {
-    history.play(moves)
-    tracer.follow(history.road_at(i), history.turns[i])
-  }
-
-  (history, tracer.waves)
-}
-
-// Draws a long run of moves. The higher `calm` is, the more of them just speed up.
-fn random_turns(seed: u32, calm: u8) -> List<Moves> {
-  var rng = random.new(seed), turns = List.filled(80, [Move.faster; 4])
-  for edit moves in turns {
-    for edit move in moves {
-      if rng.below(1 + calm % 8) == 0 { move = Move.all[rng.below(5)] }
-    }
-  }
-
-  turns
-}
 
 test "one tap starts one wave, which outlives it and comes around to everybody in its lane" {
   (_, waves) = traced(starting_road(1), [[:brake, :faster, :faster, :faster]], 29)
@@ -98,4 +73,42 @@ test "a racer who only ever speeds up is never blamed" (seed: u32, calm: u8, inn
   var turns = random_turns(seed, calm)
   for edit moves in turns { moves[innocent] = :faster }
   expect traced(starting_road(seed), turns).1.all(wave => wave.cause.author != innocent)
+}
+
+test "a racer isn't blamed for standing in a queue that it can't leave" {
+  // Ada parks, and a commuter and then the player pull up behind her. Bo is parked alongside.
+  start =
+    road_of([inner(12), inner(20), outer(21, 0), outer(30, 0), inner(16), inner(0), inner(50)])
+  parking = List.filled(4, [Move.faster, :slower, :hold, :hold])
+  waiting = List.filled(12, [each(Move.all), :hold, :hold, :hold])
+  (history, waves) = traced(start, parking + waiting)
+  expect history.turns[3..].all(turn => turn.road.cars[0].square == 21)
+  expect history.now().cars[5].speed == 0 and waves.map(wave => wave.cause.author) == [1]
+}
+
+fn traffic(road: Road) -> List<(Lane, Square, Int)> {
+  road.cars.map(each => (each.lane, each.square, Int(each.waited)))
+}
+
+test "nobody is blamed for a move that left the traffic just as speeding up would have" (
+  seed: u32,
+  calm: u8,
+) {
+  (history, waves) = traced(starting_road(seed), random_turns(seed, calm))
+  for wave in waves {
+    turn = history.turns[wave.cause.turn - 1]
+    var innocent = copy turn.moves
+    innocent[wave.cause.author] = :faster
+    expect traffic(history.road_at(wave.cause.turn - 1).after(innocent)) != traffic(turn.road)
+  }
+}
+
+test "a queue's wave passes through racers who stand nose to tail" {
+  // Ada parks, and Bo, the player and a commuter pull up behind her. Bo brakes as the last arrives.
+  start = road_of([inner(12), inner(20), inner(16), outer(30), inner(0)])
+  var turns = List.filled(12, [Move.faster, :slower, :faster, :hold])
+  turns[each(4..12)][2] = :brake
+  (history, waves) = traced(start, turns)
+  expect history.now().cars.map(each => each.square) == [21, 23, 22, 6, 20]
+  expect waves.map(wave => wave.cause.author) == [1]
 }

@@ -1,0 +1,117 @@
+// Compares the tracer with a plain model. The tracer hands causes forward, from turn to turn. The
+// model starts at a stopped car and works back through the race, and reads only the moves and each
+// car's lane, square and speed.
+import ./helpers { random_turns, traced }
+import ./road { Move }
+import ./start { starting_road }
+import ./timeline { Timeline }
+import ./waves { Act, Cause }
+
+// What one car did in one turn.
+data Step {
+  lane: Int,
+  square: Int,
+  speed: Int,
+  was_stopped: Bool,
+  ahead: Int,  // The next car in its lane.
+  is_held_up: Bool,
+  act: Cause?,
+}
+
+// Has each car's step in each turn. Turn 1 is at position 0.
+type Replay = List<List<Step>>
+
+fn replay(history: Timeline) -> Replay {
+  List.filled_by(history.turns.size, i => steps(history, i + 1))
+}
+
+fn steps(history: Timeline, turn: Size) -> List<Step> {
+  (before, after) = (history.road_at(turn - 1).cars, history.road_at(turn).cars)
+
+  // The racers drive after the commuters, but each sees the other racers where they were.
+  var grid = [[-1; 60]; 2], racers_view = [[false; 60]; 2]
+  for i, now in after {
+    grid[Int(now.lane)][now.square] = i
+    racers_view[Int(now.lane)][if i < 4 { before[i].square } else { now.square }] = true
+  }
+
+  List.filled_by(after.size, i => {
+    (was, now, lane) = (before[i], after[i], Int(after[i].lane))
+    var square = now.square + 1
+    while grid[lane][square % 60] < 0 { square += 1 }
+
+    // A commuter that's moving always tries to speed up. A racer may not.
+    is_blocked = if i < 4 { racers_view[lane][(now.square + 1) % 60] } else { was.speed > 0 }
+    is_held_up = now.speed < 3 and now.speed <= was.speed and is_blocked
+    move = history.turns[turn - 1].moves.get(i) else Move.faster
+    act: Act? = if move == :brake {
+      :braking
+    } else if now.lane != was.lane {
+      :cutting_in
+    } else if move != :faster and now.speed < 3 and not is_held_up {
+      :dawdling
+    } else {
+      none
+    }
+
+    Step {
+      lane,
+      square: now.square,
+      speed: now.speed,
+      was_stopped: was.speed == 0,
+      ahead: grid[lane][square % 60],
+      is_held_up,
+      act: act.map(kind => Cause { author: i, act: kind, turn, lane: now.lane }),
+    }
+  })
+}
+
+// The cause that a car brings to a turn: what it does itself, or else what had slowed it before.
+fn brought(race: Replay, turn: Int, car: Int) -> Cause? {
+  earlier = if turn > 1 and race[turn - 2][car].speed < 3 {
+    blamed(race, turn - 1, car)
+  } else {
+    none
+  }
+
+  act = race[turn - 1][car].act else return earlier
+  if act.act == :dawdling and earlier?.author == car { earlier } else { act }
+}
+
+// The cause that a car shows to the one behind it. A racer in a queue shows the queue's.
+fn shown(race: Replay, turn: Int, car: Int) -> Cause? {
+  step = race[turn - 1][car]
+  if car < 4 and step.is_held_up and shown(race, turn, step.ahead) is some(cause) { return cause }
+  brought(race, turn, car)
+}
+
+// The cause of the car that held this one up, if one did. A commuter has driven before a racer
+// does.
+fn holder(race: Replay, turn: Int, car: Int) -> Cause? {
+  step = race[turn - 1][car]
+  if not step.is_held_up { return none }
+  if car < 4 and step.ahead >= 4 { return blamed(race, turn, step.ahead) }
+  shown(race, turn, step.ahead)
+}
+
+fn blamed(race: Replay, turn: Int, car: Int) -> Cause? {
+  holder(race, turn, car) else shown(race, turn, car)
+}
+
+test "each stopped commuter is put down to the act that the model traces it to" (
+  seed: u32,
+  calm: u8,
+) {
+  (history, waves) = traced(starting_road(seed), random_turns(seed, calm))
+  race = replay(history)
+  for i, turn in race {
+    for car, step in turn {
+      if car < 4 or step.speed > 0 { continue }
+      charted = waves.filter(
+        wave => Int(wave.cause.lane) == step.lane
+          and wave.stops.any(spot => spot.turn == i + 1 and spot.square == step.square)
+      )
+      expect charted.size == 1 and charted[0].cause == blamed(race, i + 1, car)
+    }
+  }
+}
