@@ -34,4 +34,5 @@
   dawdled (stayed below 3 by choice). A racer who joins a queue only passes on that queue's wave,
   whatever move it makes while it has no room to go faster.
 - A stopped commuter stays in the wave that stopped it until it moves, whoever acts ahead of it.
-- A racer is caught in a wave when one of its cars holds the racer below speed 3.
+- A racer is caught in a wave when one of its cars holds the racer below speed 3. That counts
+  once, until the racer is back at 3, takes on another wave, or does something new to be blamed for.

@@ -5,14 +5,13 @@ import ./helpers { random_turns, traced }
 import ./road { Move }
 import ./start { starting_road }
 import ./timeline { Timeline }
-import ./waves { Act, Cause }
+import ./waves { Act, Catch, Cause, Spot }
 
 // What one car did in one turn.
 data Step {
   lane: Int,
   square: Int,
   speed: Int,
-  was_stopped: Bool,
   ahead: Int,  // The next car in its lane.
   is_held_up: Bool,
   act: Cause?,
@@ -58,7 +57,6 @@ fn steps(history: Timeline, turn: Size) -> List<Step> {
       lane,
       square: now.square,
       speed: now.speed,
-      was_stopped: was.speed == 0,
       ahead: grid[lane][square % 60],
       is_held_up,
       act: act.map(kind => Cause { author: i, act: kind, turn, lane: now.lane }),
@@ -113,5 +111,29 @@ test "each stopped commuter is put down to the act that the model traces it to" 
       )
       expect charted.size == 1 and charted[0].cause == blamed(race, i + 1, car)
     }
+  }
+}
+
+test "a wave's catches are the times that one of its cars held up a racer" (seed: u32, calm: u8) {
+  (history, waves) = traced(starting_road(seed), random_turns(seed, calm))
+  race = replay(history)
+  for wave in waves {
+    // A racer is counted once, for as long as it stays below 3 on account of this wave.
+    var expected = List<Catch>(), is_counted = [false; 4]
+    for turn in wave.first_turn()..=race.size {
+      for racer in 0..4 {
+        step = race[turn - 1][racer]
+        if holder(race, turn, racer) == wave.cause and not is_counted[racer] {
+          expected.push(Catch { racer, spot: Spot { turn, square: step.square } })
+          is_counted[racer] = true
+        }
+
+        if is_counted[racer] {
+          is_counted[racer] = step.speed < 3 and blamed(race, turn, racer) == wave.cause
+        }
+      }
+    }
+
+    expect wave.catches == expected
   }
 }

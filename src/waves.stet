@@ -21,7 +21,8 @@ pub data Wave {
 pub type Tracer {
   pub readonly waves: List<Wave> = [],  // In order of their first stops.
   pub readonly turn: Size = 0,
-  causes: List<Cause?>,  // One for each car.
+  causes: List<Cause?>,                                    // One for each car.
+  caught_in: [Cause?; racer_count] = [none; racer_count],  // So that each catch is counted once.
 }
 
 // The road's traffic has to be flowing freely, or a jam would have no author.
@@ -30,7 +31,6 @@ pub fn Tracer.new(start: Road) -> Tracer { Tracer { causes: start.cars.map(_ => 
 pub fn Tracer.follow(edit self, before: Road, turn: Turn) {
   @turn += 1
   cars = turn.road.cars
-  earlier_causes = copy @causes
   for racer in 0..racer_count {
     @note_act(racer, turn.moves[racer], before.cars[racer], cars[racer])
   }
@@ -41,6 +41,7 @@ pub fn Tracer.follow(edit self, before: Road, turn: Turn) {
 
   // The rest is in the order that the cars drove. A stopped commuter keeps its cause.
   @spread(cars, i => i >= racer_count and before.cars[i].speed > 0)
+  offered = copy @causes
   @spread(cars, i => i < racer_count)
 
   for i in racer_count..cars.size {
@@ -48,13 +49,17 @@ pub fn Tracer.follow(edit self, before: Road, turn: Turn) {
   }
 
   for racer in 0..racer_count {
-    if is_held_up(cars[racer]) and @causes[racer] != earlier_causes[racer] {
-      @note_catch(@cause_of(racer), racer, cars[racer].square)
+    if is_held_up(cars[racer]) and offered[next_in_lane(cars[racer], cars)] is some(cause) {
+      @note_catch(cause, racer, cars[racer].square)
     }
   }
 
   for i, each in cars {
     if each.speed >= cruising_speed { @causes[i] = none }
+  }
+
+  for racer in 0..racer_count {
+    if @caught_in[racer] != @causes[racer] { @caught_in[racer] = none }
   }
 }
 
@@ -106,7 +111,9 @@ fn Tracer.note_stop(edit self, cause: Cause, square: Square) {
 }
 
 fn Tracer.note_catch(edit self, cause: Cause, racer: Racer, square: Square) {
+  if @caught_in[racer] == cause { return }
   at = @waves.find_last_where(wave => wave.cause == cause) else return  // It stopped no commuter.
+  @caught_in[racer] = cause
   @waves[at].catches.push(Catch { racer, spot: Spot { turn: @turn, square } })
 }
 

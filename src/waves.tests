@@ -112,3 +112,18 @@ test "a queue's wave passes through racers who stand nose to tail" {
   expect history.now().cars.map(each => each.square) == [21, 23, 22, 6, 20]
   expect waves.map(wave => wave.cause.author) == [1]
 }
+
+test "a racer who is held up before any commuter stops is caught once it's a wave" {
+  // Ada parks. The player is stuck behind her for some turns before the commuter arrives.
+  start = road_of([inner(16), inner(20), outer(0), outer(30), inner(0)])
+  (_, waves) = traced(start, List.filled(20, [Move.faster, :slower, :hold, :hold]))
+  [wave] = waves else panic("there's one wave")
+  expect wave.catches == [Catch { racer: 0, spot: Spot { turn: wave.first_turn(), square: 22 } }]
+}
+
+test "a racer who is held up by a car that's in no wave isn't caught" {
+  // The player cuts in between a commuter and Ada, who is cruising.
+  start = road_of([outer(10), inner(11), outer(30), outer(45), inner(9)])
+  (_, waves) = traced(start, [[:lane, :hold, :hold, :hold]])
+  expect waves.map(wave => (wave.cause.author, wave.catches.size)) == [(0, 0)]
+}
