@@ -13,6 +13,7 @@ data Step {
   square: Int,
   speed: Int,
   ahead: Int,  // The next car in its lane.
+  squares_to_ahead: Int,
   is_held_up: Bool,
   act: Cause?,
 }
@@ -58,6 +59,7 @@ fn steps(history: Timeline, turn: Size) -> List<Step> {
       square: now.square,
       speed: now.speed,
       ahead: grid[lane][square % 60],
+      squares_to_ahead: square - now.square,
       is_held_up,
       act: act.map(kind => Cause { author: i, act: kind, turn, lane: now.lane }),
     }
@@ -135,5 +137,44 @@ test "a wave's catches are the times that one of its cars held up a racer" (seed
     }
 
     expect wave.catches == expected
+  }
+}
+
+// These two count the squares from an act to a car, by the route that `shown` and `blamed` take.
+fn shown_place(race: Replay, turn: Int, car: Int) -> Int {
+  step = race[turn - 1][car]
+  if car < 4 and step.is_held_up and shown(race, turn, step.ahead) is not none {
+    return shown_place(race, turn, step.ahead) - step.squares_to_ahead
+  }
+
+  if brought(race, turn, car)?.turn == turn { return 0 }
+  blamed_place(race, turn - 1, car) + step.speed
+}
+
+fn blamed_place(race: Replay, turn: Int, car: Int) -> Int {
+  step = race[turn - 1][car]
+  if car < 4 and step.ahead >= 4 and holder(race, turn, car) is not none {
+    blamed_place(race, turn, step.ahead) - step.squares_to_ahead
+  } else if holder(race, turn, car) is not none {
+    shown_place(race, turn, step.ahead) - step.squares_to_ahead
+  } else {
+    shown_place(race, turn, car)
+  }
+}
+
+test "a wave's reach is how far behind its first stop it has stopped a commuter" (
+  seed: u32,
+  calm: u8,
+) {
+  (history, waves) = traced(starting_road(seed), random_turns(seed, calm))
+  race = replay(history)
+  for wave in waves {
+    places = wave.stops.map(spot => {
+      car = history.road_at(spot.turn).cars
+        .find_where(each => each.lane == wave.cause.lane and each.square == spot.square)
+      blamed_place(race, spot.turn, car else panic("a stop is where a car stood"))
+    })
+
+    expect wave.reach() == places.map(place => places[0] - place).max()
   }
 }

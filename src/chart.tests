@@ -13,11 +13,15 @@ fn two_waves() -> List<Wave> {
         Catch { racer: 0, spot: spot(7, 58) },
         Catch { racer: 2, spot: spot(7, 57) },
       ],
+      first_place: -3,
+      rear_place: -5,
     },
     Wave {
       cause: Cause { author: 3, act: :cutting_in, turn: 3, lane: :outer },
       stops: [spot(4, 30)],
       catches: [Catch { racer: 3, spot: spot(6, 29) }],
+      first_place: -1,
+      rear_place: -1,
     },
   ]
 }

@@ -29,13 +29,26 @@ pub fn traced(start: Road, turns: [Moves], more: Size = 0) -> (Timeline, List<Wa
   (history, tracer.waves)
 }
 
-// Draws a long run of moves. The higher `calm` is, the more of them just speed up.
+// Draws a long run of moves. The higher `calm` is, the more of them just speed up. For half of
+// its values one racer crawls instead: it stops, moves off at 1 or 2, and keeps that up a while.
 pub fn random_turns(seed: u32, calm: u8) -> List<Moves> {
   var rng = random.new(seed), turns = List.filled(80, [Move.faster; 4])
   for edit moves in turns {
     for edit move in moves {
       if rng.below(1 + calm % 8) == 0 { move = Move.all[rng.below(5)] }
     }
+  }
+
+  if calm % 16 >= 8 {
+    var crawl = List<Move>()
+    while crawl.size < turns.size {
+      crawl.grow_by(rng.between(3, 5), :slower)
+      crawl.grow_by(rng.between(1, 2), :faster)
+      crawl.grow_by(rng.below(30), :hold)
+    }
+
+    crawler = rng.below(4)
+    for i, edit moves in turns { moves[crawler] = crawl[i] }
   }
 
   turns

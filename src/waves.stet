@@ -3,7 +3,7 @@
 // Every car that's below cruising speed carries a cause. A racer gets a new one by braking, cutting
 // in or dawdling, and a car that's held up takes the cause of the car ahead. A cause becomes a wave
 // once it has brought a commuter to a stop.
-import ./car { Car, Lane, Square, cruising_speed, ring_size }
+import ./car { Car, Lane, Square, cruising_speed }
 import ./road { Move, Racer, Road, racer_count }
 import ./timeline { Turn }
 
@@ -16,21 +16,31 @@ pub data Wave {
   cause: Cause,
   stops: List<Spot> = [],     // Each commuter that stood still in it, turn by turn.
   catches: List<Catch> = [],  // Each time that it slowed a racer below cruising speed.
+  first_place: Int,           // Where its first commuter stopped.
+  rear_place: Int,            // Where the one that's farthest back did.
 }
+
+// The cause that a car carries. `place` counts the squares from the act to the car, along the way
+// that the cause came, so it's negative behind the act and doesn't wrap around with the ring.
+data Link { cause: Cause, place: Int }
 
 pub type Tracer {
   pub readonly waves: List<Wave> = [],  // In order of their first stops.
   pub readonly turn: Size = 0,
-  causes: List<Cause?>,                                    // One for each car.
+  links: List<Link?>,                                      // One for each car.
   caught_in: [Cause?; racer_count] = [none; racer_count],  // So that each catch is counted once.
 }
 
 // The road's traffic has to be flowing freely, or a jam would have no author.
-pub fn Tracer.new(start: Road) -> Tracer { Tracer { causes: start.cars.map(_ => none) } }
+pub fn Tracer.new(start: Road) -> Tracer { Tracer { links: start.cars.map(_ => none) } }
 
 pub fn Tracer.follow(edit self, before: Road, turn: Turn) {
   @turn += 1
   cars = turn.road.cars
+  for i, each in cars {
+    if edit @links[i] is some(link) { link.place += each.speed }
+  }
+
   for racer in 0..racer_count {
     @note_act(racer, turn.moves[racer], before.cars[racer], cars[racer])
   }
@@ -41,36 +51,36 @@ pub fn Tracer.follow(edit self, before: Road, turn: Turn) {
 
   // The rest is in the order that the cars drove. A stopped commuter keeps its cause.
   @spread(cars, i => i >= racer_count and before.cars[i].speed > 0)
-  offered = copy @causes
+  offered = copy @links
   @spread(cars, i => i < racer_count)
 
   for i in racer_count..cars.size {
-    if cars[i].speed == 0 { @note_stop(@cause_of(i), cars[i].square) }
+    if cars[i].speed == 0 { @note_stop(@link_of(i), cars[i].square) }
   }
 
   for racer in 0..racer_count {
-    if is_held_up(cars[racer]) and offered[next_in_lane(cars[racer], cars)] is some(cause) {
-      @note_catch(cause, racer, cars[racer].square)
+    if is_held_up(cars[racer]) and offered[next_in_lane(cars[racer], cars)] is some(link) {
+      @note_catch(link.cause, racer, cars[racer].square)
     }
   }
 
   for i, each in cars {
-    if each.speed >= cruising_speed { @causes[i] = none }
+    if each.speed >= cruising_speed { @links[i] = none }
   }
 
   for racer in 0..racer_count {
-    if @caught_in[racer] != @causes[racer] { @caught_in[racer] = none }
+    if @caught_in[racer] != @links[racer]?.cause { @caught_in[racer] = none }
   }
 }
 
 fn is_held_up(car: Car) -> Bool { car.is_held and car.speed < cruising_speed }
 
-fn Tracer.cause_of(self, position: Size) -> Cause {
-  @causes[position] else panic("traffic slows only when a racer disturbs it")
+fn Tracer.link_of(self, position: Size) -> Link {
+  @links[position] else panic("traffic slows only when a racer disturbs it")
 }
 
 fn Tracer.note_act(edit self, racer: Racer, move: Move, before: Car, now: Car) {
-  is_already_to_blame = @causes[racer]?.author == racer
+  is_already_to_blame = @links[racer]?.cause.author == racer
   is_dawdling = move != :faster and now.speed < cruising_speed and not now.is_held
   act: Act = if move == :brake {
     :braking
@@ -82,15 +92,20 @@ fn Tracer.note_act(edit self, racer: Racer, move: Move, before: Car, now: Car) {
     return
   }
 
-  @causes[racer] = Cause { author: racer, act, turn: @turn, lane: now.lane }
+  @links[racer] = Link {
+    cause: Cause { author: racer, act, turn: @turn, lane: now.lane },
+    place: 0,
+  }
 }
 
 // Gives each chosen car that was held up the cause of the car ahead, if that has one.
 fn Tracer.spread(edit self, cars: [Car], is_chosen: fn(Size) -> Bool) {
-  offered = copy @causes
+  offered = copy @links
   for i, each in cars {
-    if is_chosen(i) and is_held_up(each) {
-      @causes[i] = offered[next_in_lane(each, cars)] else offered[i]
+    if not is_chosen(i) or not is_held_up(each) { continue }
+    ahead = next_in_lane(each, cars)
+    if offered[ahead] is some(link) {
+      @links[i] = Link { ..link, place: link.place - each.gap_to(cars[ahead]) - 1 }
     }
   }
 }
@@ -101,12 +116,15 @@ fn next_in_lane(behind: Car, cars: [Car]) -> Size {
     else panic("a car that's alone in its lane is behind itself")
 }
 
-fn Tracer.note_stop(edit self, cause: Cause, square: Square) {
+fn Tracer.note_stop(edit self, link: Link, square: Square) {
+  Link { cause, place } = link
   spot = Spot { turn: @turn, square }
   if @waves.find_last_where(wave => wave.cause == cause) is some(at) {
-    @waves[at].stops.push(spot)
+    edit wave = @waves[at]
+    wave.stops.push(spot)
+    wave.rear_place = min(wave.rear_place, place)
   } else {
-    @waves.push(Wave { cause, stops: [spot] })
+    @waves.push(Wave { cause, stops: [spot], first_place: place, rear_place: place })
   }
 }
 
@@ -121,13 +139,4 @@ pub fn Wave.first_turn(self) -> Size { @stops[0].turn }
 pub fn Wave.last_turn(self) -> Size { @stops[@stops.size - 1].turn }
 
 // Counts the squares that the wave has traveled against the traffic, which can be more than a lap.
-pub fn Wave.reach(self) -> Int {
-  half = ring_size / 2
-  var behind = 0, farthest = 0
-  for i in 1..@stops.size {
-    behind += (@stops[i - 1].square - @stops[i].square + half).floor_mod(ring_size) - half
-    farthest = max(farthest, behind)
-  }
-
-  farthest
-}
+pub fn Wave.reach(self) -> Int { @first_place - @rear_place }

@@ -1,4 +1,4 @@
-import ./helpers { inner, outer, random_turns, road_of, traced }
+import ./helpers { inner, outer, random_turns, road_of, solo, traced }
 import ./road { Moves }
 import ./start { starting_road }
 
@@ -126,4 +126,17 @@ test "a racer who is held up by a car that's in no wave isn't caught" {
   start = road_of([outer(10), inner(11), outer(30), outer(45), inner(9)])
   (_, waves) = traced(start, [[:lane, :hold, :hold, :hold]])
   expect waves.map(wave => (wave.cause.author, wave.catches.size)) == [(0, 0)]
+}
+
+test "a jam that its author starts again farther on hasn't traveled backward" {
+  // The player stops a commuter, crawls two thirds of a lap, and stops it again.
+  start = road_of([inner(10), outer(0), outer(20), outer(40), inner(6)])
+  moves = List.filled(4, Move.slower)
+    + List.filled(2, Move.faster)
+    + List.filled(19, Move.hold)
+    + List.filled(8, Move.slower)
+  (_, waves) = traced(start, moves.map(move => solo(move)))
+  [wave] = waves else panic("there's one wave")
+  expect wave.stops[0].square == 12 and wave.stops.last()?.square == 54
+  expect wave.reach() == 0
 }
