@@ -25,6 +25,7 @@ pub table Move | speed_change: Int {
 // The racers come first, and the other cars are commuters. A car keeps its position in the list.
 pub type Road { pub readonly cars: List<Car> } where cars.size >= racer_count
   claim are_apart(@cars)
+  claim only_racers_brake(@cars)
 
 // No two cars are on the same square.
 pub spec fn are_apart(cars: [Car]) -> Bool {
@@ -35,10 +36,37 @@ pub spec fn are_apart(cars: [Car]) -> Bool {
   }
 }
 
-// Returns none if there are too few cars for the racers, or two are on the same square.
+pub spec fn only_racers_brake(cars: [Car]) -> Bool {
+  every i in racer_count..cars.size { not cars[i].is_braking }
+}
+
+// A car has at least as much room as the car ahead has just moved. The exception is a racer behind
+// a commuter, since it may already have used that room.
+pub spec fn have_headway(cars: [Car]) -> Bool {
+  every i, behind in cars {
+    every j, ahead in cars {
+      if behind.lane == ahead.lane and (i >= racer_count or j < racer_count) {
+        behind.gap_to(ahead) >= ahead.speed
+      }
+    }
+  }
+}
+
+// No car is below cruising speed, or so close to the next that it'll have to slow down.
+pub spec fn Road.is_flowing(self) -> Bool {
+  have_headway(@cars) and every each in @cars { each.speed >= cruising_speed }
+}
+
+// Returns none if there are too few cars for the racers, two are on the same square, or a commuter
+// shows brake lights.
 pub fn Road.of(take cars: List<Car>) -> Road? {
+  claim (result is not none)
+    == (cars.size >= racer_count and are_apart(cars) and only_racers_brake(cars))
+  claim if result is some(road) { road.cars == cars }
+
   if cars.size < racer_count { return none }
   for i, one in cars {
+    if i >= racer_count and one.is_braking { return none }
     for j, other in cars {
       if i != j and one.lane == other.lane and one.square == other.square { return none }
     }
@@ -68,6 +96,8 @@ pub fn Road.after(self, moves: Moves) -> Road {
       every other in @cars { other.lane != now.lane or other.square != @cars[i].square }
     }
   }
+
+  claim have_headway(result.cars)
 
   Road { cars: drive_racers(drive_commuters(steer(@cars, moves)), moves) }
 }
@@ -128,6 +158,28 @@ fn racer_after(racer: Car, move: Move, cars: [Car]) -> Car {
 
   // A racer with no room to go faster is held, whether or not it tried to.
   Car { ..racer.driven(wanted, room), is_held: room <= min(wanted, racer.speed) }
+}
+
+// Traffic that's flowing goes on flowing, for as long as the racers only speed up or hold.
+pub proof fn undisturbed_traffic_never_jams(road: Road, moves: Moves) {
+  require road.is_flowing()
+  require every move in moves { move is :faster | :hold }
+
+  claim road.after(moves).is_flowing()
+
+  // Nobody steers, so every commuter has room to cruise, and then leaves that much to a racer.
+  spec seen = steer(road.cars, moves)
+  prove every i, each in seen { each == Car { ..road.cars[i], is_braking: false } }
+  prove every i in racer_count..seen.size { seen[i].room(seen) >= cruising_speed }
+  spec commuted = drive_commuters(seen)
+  prove every each in commuted { each.speed >= cruising_speed }
+  prove every i in 0..racer_count {
+    every j in racer_count..seen.size {
+      if seen[i].lane == seen[j].lane { commuted[i].gap_to(commuted[j]) >= cruising_speed }
+    }
+  }
+
+  prove every i in 0..racer_count { commuted[i].room(commuted) >= cruising_speed }
 }
 
 // If two racers trade cars and moves, every commuter does just what it would have done anyway.

@@ -17,6 +17,9 @@ test "a road needs four racers, and a square for each car" {
   expect Road.of([inner(0), inner(1), inner(2), outer(0)]) is not none
 }
 
+expect Road.of([inner(0), inner(1), inner(2), inner(3), Car { ..outer(0), is_braking: true }])
+  is none
+
 test "a racer's speed stays between 0 and 5" {
   moves: List<Move> = [
     :faster,

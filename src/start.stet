@@ -9,6 +9,9 @@ const spacing = 3
 
 // The racers are evenly spread, and the seed nudges each commuter by up to one square.
 pub fn starting_road(seed: u64) -> Road {
+  claim result.is_flowing()
+  claim never panics
+
   var rng = random.new(seed), racers = List<Car>(), commuters = List<Car>()
   for place in 0..ring_size / spacing {
     lane: Lane = if place % 2 == 0 { :inner } else { :outer }
