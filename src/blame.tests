@@ -2,10 +2,9 @@
 // model starts at a stopped car and works back through the race, and reads only the moves and each
 // car's lane, square and speed.
 import ./helpers { random_turns, traced }
-import ./road { Move }
 import ./start { starting_road }
 import ./timeline { Timeline }
-import ./waves { Act, Catch, Cause, Spot }
+import ./waves { Catch, Spot }
 
 // What one car did in one turn.
 data Step {

@@ -1,8 +1,9 @@
 // Tells the story of the waves: as news after each turn, and as the closing chart.
+import ./blame { Act }
 import ./car { Lane, ring_size }
 import ./driver { driver_of, player }
 import ./road { Racer, racer_count }
-import ./waves { Act, Spot, Wave }
+import ./waves { Spot, Wave }
 
 // A wave moves back one square in three turns, so at this scale it draws a diagonal.
 const turns_per_row = 3

@@ -1,4 +1,5 @@
-import ./waves { Catch, Cause }
+import ./blame { Cause }
+import ./waves { Catch }
 
 fn spot(turn: Size, square: Int) -> Spot { Spot { turn, square } }
 

@@ -34,6 +34,8 @@ const help: Str = """
   """
 
 pub type Game { race: Race, tracer: Tracer, has_quit: Bool = false }
+  // The tracer has followed the race to its latest turn.
+  claim @tracer.blame.road == @race.road() and @tracer.blame.turn == @race.turn()
 
 pub fn Game.new(seed: u32, laps: Laps) -> Game {
   start = starting_road(seed)
@@ -105,8 +107,7 @@ fn Game.play(edit self, moves: Moves) {
   proved require not @race.is_over()
 
   @race.play(moves)
-  turn = @race.turn()
-  @tracer.follow(@race.history.road_at(turn - 1), @race.history.turns[turn - 1])
+  @tracer.follow(@race.history.turns[@race.turn() - 1])
 }
 
 fn Game.latest_turn_lines(self) -> List<Text> {

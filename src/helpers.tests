@@ -23,7 +23,7 @@ pub fn traced(start: Road, turns: [Moves], more: Size = 0) -> (Timeline, List<Wa
   var history = Timeline(start), tracer = Tracer(start)
   for i, moves in turns + List.filled(more, [Move.faster; 4]) {
     history.play(moves)
-    tracer.follow(history.road_at(i), history.turns[i])
+    tracer.follow(history.turns[i])
   }
 
   (history, tracer.waves)

@@ -182,6 +182,74 @@ pub proof fn undisturbed_traffic_never_jams(road: Road, moves: Moves) {
   prove every i in 0..racer_count { commuted[i].room(commuted) >= cruising_speed }
 }
 
+// A car drops below cruising speed only if it's a racer who did something, or if it's held up by
+// the next car in its lane. That car was slow already, or is a racer who braked or cut in, or is a
+// commuter who has just slowed in front of a racer.
+pub proof fn slowing_has_a_reason(road: Road, moves: Moves, now: [Car], slowed: Size, next: Size) {
+  require have_headway(road.cars), now == road.after(moves).cars
+  require slowed < now.size, next < now.size
+  require road.cars[slowed].speed >= cruising_speed, now[slowed].speed < cruising_speed
+  require now[next].lane == now[slowed].lane
+  require now[slowed].gap_to(now[next]) == now[slowed].room(now)
+
+  claim brakes_or_cuts_in(road, moves, now, slowed)
+    or (slowed < racer_count and moves[slowed] == :slower and not now[slowed].is_held)
+    or (now[slowed].is_held
+      and (road.cars[next].speed < cruising_speed
+        or brakes_or_cuts_in(road, moves, now, next)
+        or (slowed < racer_count <= next and now[next].speed < cruising_speed)))
+
+  // Cars keep their order, so the next car is the one that was next when this one drove.
+  spec seen = steer(road.cars, moves)
+  spec commuted = drive_commuters(seen)
+  prove every i in 0..now.size {
+    seen[i].lane == now[i].lane and seen[i].square == road.cars[i].square
+  }
+
+  prove every i in 0..now.size {
+    if now[i].lane == now[slowed].lane {
+      seen[slowed].gap_to(seen[next]) <= seen[slowed].gap_to(seen[i])
+    }
+  } by {
+    order_is_kept(road, moves, now, slowed, next, i)
+  }
+
+  prove seen[slowed].room(seen) == seen[slowed].gap_to(seen[next])
+  prove if slowed < racer_count {
+    commuted[slowed].room(commuted)
+      >= seen[slowed].gap_to(seen[next]) + if next < racer_count { 0 } else { now[next].speed }
+  } by {
+    racer_gains_room(road, moves, slowed, next)
+  }
+}
+
+// A racer has the room that it had before the commuters drove, and what the next one has left.
+proof fn racer_gains_room(road: Road, moves: Moves, racer: Int, next: Size) {
+  require 0 <= racer < racer_count, next < road.cars.size
+  require steer(road.cars, moves)[next].lane == steer(road.cars, moves)[racer].lane
+  require steer(road.cars, moves)[racer].room(steer(road.cars, moves))
+    == road.cars[racer].gap_to(road.cars[next])
+
+  spec commuted = drive_commuters(steer(road.cars, moves))
+  claim commuted[racer].room(commuted)
+    >= road.cars[racer].gap_to(road.cars[next])
+      + if next < racer_count { 0 } else { commuted[next].speed }
+}
+
+pub spec fn brakes_or_cuts_in(road: Road, moves: Moves, now: [Car], i: Size) -> Bool {
+  i < racer_count and i < now.size and (moves[i] == :brake or now[i].lane != road.cars[i].lane)
+}
+
+// Of two cars that are ahead in the same lane, the nearer one was nearer before the turn too.
+proof fn order_is_kept(road: Road, moves: Moves, now: [Car], from: Size, near: Size, far: Size) {
+  require now == road.after(moves).cars, from < now.size, near < now.size, far < now.size
+  claim if now[near].lane == now[from].lane
+      and now[far].lane == now[from].lane
+      and now[from].gap_to(now[near]) <= now[from].gap_to(now[far]) {
+    road.cars[from].gap_to(road.cars[near]) <= road.cars[from].gap_to(road.cars[far])
+  }
+}
+
 // If two racers trade cars and moves, every commuter does just what it would have done anyway.
 pub proof fn commuters_treat_racers_alike(
   road: Road,

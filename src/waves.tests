@@ -1,5 +1,6 @@
+import ./car { Lane }
 import ./helpers { inner, outer, random_turns, road_of, solo, traced }
-import ./road { Moves }
+import ./road { Move, Moves }
 import ./start { starting_road }
 
 test "one tap starts one wave, which outlives it and comes around to everybody in its lane" {
