@@ -3,7 +3,7 @@
 //
 // Every car that's below cruising speed carries a cause. A racer gets a new one by braking, cutting
 // in or dawdling, and a car that's held up takes the cause of the car ahead.
-import ./car { Car, Lane, cruising_speed }
+import ./car { Car, Lane, cruising_speed, ring_size }
 import ./road { Move, Racer, Road, have_headway, racer_count, slowing_has_a_reason }
 import ./timeline { Turn }
 
@@ -14,9 +14,23 @@ pub data Cause { author: Racer, act: Act, turn: Size, lane: Lane }
 // that the cause came, so it's negative behind the act and doesn't wrap around with the ring.
 pub data Link { cause: Cause, place: Int }
 
-pub type Blame { pub readonly road: Road, pub readonly turn: Size = 0, links: List<Link?> }
+// No race can be longer, since its history is a list.
+pub const max_turns = 1 << 48
+pub type TurnCount = Int where 0 <= it <= max_turns
+
+// A place moves less than this in a turn, since its car drives once and it's handed back six times.
+pub const max_drift = 7 * ring_size
+
+spec fn are_within(links: [Link?], limit: Int) -> Bool {
+  every each in links {
+    if each is some(link) { -limit <= link.place <= limit }
+  }
+}
+
+pub type Blame { pub readonly road: Road, pub readonly turn: TurnCount = 0, links: List<Link?> }
   claim have_headway(@road.cars)
   claim @links.size == @road.cars.size
+  claim are_within(@links, @turn * max_drift)
 
   // Every slow car has a racer to blame, and no other car does.
   claim every i, each in @road.cars { (each.speed < cruising_speed) == (@links[i] is not none) }
@@ -29,7 +43,7 @@ pub fn Blame.new(take start: Road) -> Blame {
 
 pub fn Blame.link_of(self, position: Size) -> Link {
   proved require position < @road.cars.size and @road.cars[position].speed < cruising_speed
-  claim never panics
+  claim result.place.abs() <= max_turns * max_drift
 
   @links[position] else panic("every slow car has a cause")
 }
@@ -38,14 +52,15 @@ pub fn Blame.cause_of(self, racer: Racer) -> Cause? { @links[racer]?.cause }
 
 // Returns, for each racer who was held up in this turn, the cause of the car that held it.
 pub fn Blame.follow(edit self, turn: Turn) -> List<Cause?> {
-  proved require turn.road == @road.after(turn.moves)
+  proved require turn.road == @road.after(turn.moves) and @turn < max_turns
   claim @road == turn.road and @turn == old @turn + 1 and result.size == racer_count
 
+  number = @turn + 1
   (before, cars) = (@road.cars[..], turn.road.cars[..])
   brought = List.filled_by(cars.size, i => {
     kept = @links[i].map(link => Link { ..link, place: link.place + cars[i].speed })
     if i < racer_count and act_of(i, turn.moves[i], before[i], cars[i], kept) is some(act) {
-      Link { cause: Cause { author: i, act, turn: @turn + 1, lane: cars[i].lane }, place: 0 }
+      Link { cause: Cause { author: i, act, turn: number, lane: cars[i].lane }, place: 0 }
     } else {
       kept
     }
@@ -54,7 +69,8 @@ pub fn Blame.follow(edit self, turn: Turn) -> List<Cause?> {
   // A racer who joins a queue passes on its cause, rather than start a new wave. That takes a pass
   // for each racer, since they may all stand nose to tail.
   var shown = copy brought
-  for _ in 0..racer_count {
+  for pass in 0..racer_count {
+    invariant are_within(shown, @turn * max_drift + (pass + 1) * ring_size)
     invariant shown.size == cars.size
     invariant every i in 0..cars.size {
       if brought[i] is not none { shown[i] is not none }
@@ -89,7 +105,7 @@ pub fn Blame.follow(edit self, turn: Turn) -> List<Cause?> {
 
   self = Blame {
     road: turn.road,
-    turn: @turn + 1,
+    turn: number,
     links: List.filled_by(cars.size, i => if cars[i].speed < cruising_speed {
       driven[i]
     } else {
@@ -111,6 +127,8 @@ fn act_of(racer: Racer, move: Move, before: Car, now: Car, kept: Link?) -> Act? 
 
 // Gives each chosen car that was held up the cause of the car ahead, if that has one.
 fn spread(links: [Link?], cars: [Car], is_chosen: fn(Size) -> Bool) -> List<Link?> {
+  proved require links.size == cars.size and are_within(links, max_turns * max_drift)
+
   List.filled_by(cars.size, i => if is_chosen(i) {
     from_holder(i, links, cars) else links[i]
   } else {
@@ -119,6 +137,8 @@ fn spread(links: [Link?], cars: [Car], is_chosen: fn(Size) -> Bool) -> List<Link
 }
 
 fn from_holder(position: Size, links: [Link?], cars: [Car]) -> Link? {
+  proved require position < cars.size == links.size and are_within(links, max_turns * max_drift)
+
   held = cars[position]
   if not held.is_held or held.speed >= cruising_speed { return none }
   ahead = next_in_lane(position, cars)
@@ -127,8 +147,7 @@ fn from_holder(position: Size, links: [Link?], cars: [Car]) -> Link? {
 }
 
 fn next_in_lane(position: Size, cars: [Car]) -> Size {
-  require position < cars.size
-  claim never panics
+  proved require position < cars.size
   claim result < cars.size and cars[result].lane == cars[position].lane
   claim cars[position].gap_to(cars[result]) == cars[position].room(cars)
 

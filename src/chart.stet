@@ -3,7 +3,7 @@ import ./blame { Act }
 import ./car { Lane, ring_size }
 import ./driver { driver_of, player }
 import ./road { Racer, racer_count }
-import ./waves { Spot, Wave }
+import ./waves { Spot, Wave, fit_in }
 
 // A wave moves back one square in three turns, so at this scale it draws a diagonal.
 const turns_per_row = 3
@@ -44,6 +44,8 @@ fn owner(author: Racer, caught: Racer) -> Text {
 }
 
 pub fn chart_lines(waves: [Wave], turns: Size) -> List<Text> {
+  proved require fit_in(waves, turns)
+
   if waves.is_empty() { return ["Nobody has started a wave."] }
 
   var lines: List<Text> = [
@@ -56,6 +58,8 @@ pub fn chart_lines(waves: [Wave], turns: Size) -> List<Text> {
 }
 
 fn lane_lines(waves: [Wave], lane: Lane, turns: Size) -> List<Text> {
+  proved require fit_in(waves, turns)
+
   in_lane = List.filled_by(waves.size, i => i).filter(i => waves[i].cause.lane == lane)
   if in_lane.is_empty() { return ["There were no waves in the {lane.name} lane."] }
 
@@ -89,6 +93,9 @@ fn letter(wave: Wave) -> Str { driver_of(wave.cause.author).letter }
 fn row_of(spot: Spot) -> Int { (spot.turn - 1) / turns_per_row }
 
 fn mark(edit rows: [List<Text>], spot: Spot, symbol: Str) {
+  proved require 0 <= row_of(spot) < rows.size and every row in rows { row.size == ring_size }
+  claim every row in rows { row.size == ring_size }
+
   rows[row_of(spot)][spot.square] = symbol
 }
 

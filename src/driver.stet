@@ -1,4 +1,5 @@
 // Who is racing, and how a computer driver picks a move.
+import ./car { top_speed }
 import ./forecast { forecast }
 import ./race { Race }
 import ./road { Move, Moves, Racer, racer_count }
@@ -59,8 +60,13 @@ pub fn choose(race: Race, racer: Racer) -> Move {
 // Adds up how well the racer stands after each turn, so that an early gain counts for more than a
 // late and less certain one. Once the race would be over, the standings stay as they are.
 fn prospects(race: Race, racer: Racer, future: Timeline) -> Int {
+  proved require future.turns.size <= driver_of(racer).foresight
+
   var distances = race.distances, score = 0
-  for turn in future.turns {
+  for i, turn in future.turns {
+    invariant every distance in distances { distance <= top_speed * (race.turn() + i) }
+    invariant score.abs() <= i * (1 << 56)
+
     if not distances.any(distance => race.is_finish(distance)) {
       for each in 0..racer_count { distances[each] += turn.road.cars[each].speed }
     }

@@ -111,6 +111,8 @@ fn Game.play(edit self, moves: Moves) {
 }
 
 fn Game.latest_turn_lines(self) -> List<Text> {
+  proved require @race.turn() > 0
+
   turn = @race.turn()
   [""] + view.turn_lines(@race.history, turn) + news_lines(@tracer.waves, turn)
 }

@@ -1,4 +1,6 @@
 // The Jam Comes Around: a ring-road race, played one line at a time.
+must not panic
+
 import cli
 import io
 import ./game { Game }

@@ -1,5 +1,5 @@
 // The race so far, and who has won it.
-import ./car { ring_size }
+import ./car { ring_size, top_speed }
 import ./road { Moves, Racer, Road, racer_count }
 import ./timeline { Timeline }
 
@@ -12,6 +12,7 @@ pub type Race {
   pub readonly distances: Distances,
 }
   claim every racer in 0..racer_count { @distances[racer] == @history.distance(racer) }
+  claim every distance in @distances { distance <= top_speed * @history.turns.size }
 
   // Nobody had finished before the latest turn.
   claim if @history.turns.size > 0 {

@@ -26,6 +26,8 @@ fn symbol(position: Size, shown: Car) -> Str {
 
 // Shows the moves of a turn and the road after it. Turns are numbered from 1.
 pub fn turn_lines(timeline: Timeline, number: Size) -> List<Text> {
+  proved require 1 <= number <= timeline.turns.size
+
   turn = timeline.turns[number - 1]
   before = timeline.road_at(number - 1)
   moves = racers.map(racer => {

@@ -1,5 +1,5 @@
 // Keeps the record of the waves. A cause becomes a wave once it has brought a commuter to a stop.
-import ./blame { Blame, Cause, Link }
+import ./blame { Blame, Cause, Link, max_drift, max_turns }
 import ./car { Square }
 import ./road { Racer, Road, racer_count }
 import ./timeline { Turn }
@@ -11,8 +11,18 @@ pub data Wave {
   cause: Cause,
   stops: List<Spot> = [],     // Each commuter that stood still in it, turn by turn.
   catches: List<Catch> = [],  // Each time that it slowed a racer below cruising speed.
-  first_place: Int,           // Where its first commuter stopped.
-  rear_place: Int,            // Where the one that's farthest back did.
+  first_place: Place,         // Where its first commuter stopped.
+  rear_place: Place,          // Where the one that's farthest back did.
+} where stops.size > 0
+
+pub type Place = Int where -max_turns * max_drift <= it <= max_turns * max_drift
+
+// All of the waves' stops and catches are in these first turns.
+pub spec fn fit_in(waves: [Wave], turns: Int) -> Bool {
+  every wave in waves {
+    (every spot in wave.stops { 1 <= spot.turn <= turns })
+      and every caught in wave.catches { 1 <= caught.spot.turn <= turns }
+  }
 }
 
 pub type Tracer {
@@ -22,6 +32,7 @@ pub type Tracer {
   // The wave that each racer is in, so that a catch is counted only once.
   caught_in: [Cause?; racer_count] = [none; racer_count],
 }
+  claim fit_in(@waves, @blame.turn)
 
 pub fn Tracer.new(start: Road) -> Tracer {
   proved require start.is_flowing()
@@ -30,7 +41,7 @@ pub fn Tracer.new(start: Road) -> Tracer {
 }
 
 pub fn Tracer.follow(edit self, turn: Turn) {
-  proved require turn.road == @blame.road.after(turn.moves)
+  proved require turn.road == @blame.road.after(turn.moves) and @blame.turn < max_turns
   claim @blame.road == turn.road and @blame.turn == old @blame.turn + 1
 
   holders = @blame.follow(turn)
@@ -46,6 +57,8 @@ pub fn Tracer.follow(edit self, turn: Turn) {
 }
 
 fn Tracer.note_stop(edit self, link: Link, square: Square) {
+  proved require @blame.turn > 0 and link.place.abs() <= max_turns * max_drift
+
   Link { cause, place } = link
   spot = Spot { turn: @blame.turn, square }
   if @waves.find_last_where(wave => wave.cause == cause) is some(at) {
@@ -58,6 +71,8 @@ fn Tracer.note_stop(edit self, link: Link, square: Square) {
 }
 
 fn Tracer.note_catch(edit self, cause: Cause, racer: Racer, square: Square) {
+  proved require @blame.turn > 0
+
   if @caught_in[racer] == cause { return }
   at = @waves.find_last_where(wave => wave.cause == cause) else return  // It stopped no commuter.
   @caught_in[racer] = cause
