@@ -4,7 +4,7 @@
 // Every car that's below cruising speed carries a cause. A racer gets a new one by braking, cutting
 // in or dawdling, and a car that's held up takes the cause of the car ahead.
 import ./car { Car, Lane, cruising_speed, ring_size }
-import ./road { Move, Racer, Road, have_headway, racer_count, slowing_has_a_reason }
+import ./road { Move, Moves, Racer, Road, have_headway, racer_count, slowing_has_a_reason }
 import ./timeline { Turn }
 
 pub type Act = braking | cutting_in | dawdling
@@ -27,6 +27,12 @@ spec fn are_within(links: [Link?], limit: Int) -> Bool {
   }
 }
 
+// One of these links has the cause already, or it's from a move in this turn that wasn't `faster`.
+spec fn is_known(cause: Cause, links: [Link?], moves: Moves, turn: Int) -> Bool {
+  (any each in links { each?.cause == cause })
+    or (cause.turn == turn and moves[cause.author] != :faster)
+}
+
 pub type Blame { pub readonly road: Road, pub readonly turn: TurnCount = 0, links: List<Link?> }
   claim have_headway(@road.cars)
   claim @links.size == @road.cars.size
@@ -43,17 +49,32 @@ pub fn Blame.new(take start: Road) -> Blame {
 
 pub fn Blame.link_of(self, position: Size) -> Link {
   proved require position < @road.cars.size and @road.cars[position].speed < cruising_speed
+  claim result == @links[position]
   claim result.place.abs() <= max_turns * max_drift
 
   @links[position] else panic("every slow car has a cause")
 }
 
-pub fn Blame.cause_of(self, racer: Racer) -> Cause? { @links[racer]?.cause }
+pub fn Blame.cause_of(self, position: Size) -> Cause? {
+  proved require position < @road.cars.size
+
+  @links[position]?.cause
+}
 
 // Returns, for each racer who was held up in this turn, the cause of the car that held it.
 pub fn Blame.follow(edit self, turn: Turn) -> List<Cause?> {
   proved require turn.road == @road.after(turn.moves) and @turn < max_turns
   claim @road == turn.road and @turn == old @turn + 1 and result.size == racer_count
+
+  // A commuter that had stopped keeps its cause, whatever happens ahead of it.
+  claim every i in racer_count..@links.size {
+    if (old @road).cars[i].speed == 0 { @links[i]?.cause == (old @links)[i]?.cause }
+  }
+
+  // Causes are only handed on, apart from those of racers who did more than speed up in this turn.
+  claim every each in @links {
+    if each is some(link) { is_known(link.cause, old @links, turn.moves, @turn) }
+  }
 
   number = @turn + 1
   (before, cars) = (@road.cars[..], turn.road.cars[..])
@@ -72,6 +93,11 @@ pub fn Blame.follow(edit self, turn: Turn) -> List<Cause?> {
   for pass in 0..racer_count {
     invariant are_within(shown, @turn * max_drift + (pass + 1) * ring_size)
     invariant shown.size == cars.size
+    invariant every i in racer_count..cars.size { shown[i] == brought[i] }
+    invariant every each in shown {
+      if each is some(link) { is_known(link.cause, @links, turn.moves, number) }
+    }
+
     invariant every i in 0..cars.size {
       if brought[i] is not none { shown[i] is not none }
     }

@@ -1,7 +1,7 @@
 // The race so far, and who has won it.
 import ./car { ring_size, top_speed }
 import ./road { Moves, Racer, Road, racer_count }
-import ./timeline { Timeline }
+import ./timeline { Timeline, Turn }
 
 pub type Laps = Int where it >= 1
 pub type Distances = [Size; racer_count]
@@ -41,6 +41,8 @@ pub fn Race.play(edit self, moves: Moves) {
   proved require not @is_over()
   claim @laps == old @laps and @turn() == (old self).turn() + 1
   claim @road() == (old self).road().after(moves)
+  claim @history.start == old @history.start
+  claim @history.turns == old @history.turns + [Turn { moves, road: @road() }]
 
   @history.play(moves)
   for racer in 0..racer_count { @distances[racer] += @history.now().cars[racer].speed }

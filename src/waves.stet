@@ -25,6 +25,26 @@ pub spec fn fit_in(waves: [Wave], turns: Int) -> Bool {
   }
 }
 
+// Each commuter before position `end` that's standing still is noted in the wave of its cause.
+spec fn has_stops(waves: [Wave], blame: Blame, end: Int) -> Bool {
+  every i, each in blame.road.cars {
+    if racer_count <= i < end and each.speed == 0 {
+      has_stop(waves, blame.cause_of(i), Spot { turn: blame.turn, square: each.square })
+    }
+  }
+}
+
+spec fn has_stop(waves: [Wave], cause: Cause?, spot: Spot) -> Bool {
+  any wave in waves { wave.cause == cause and wave.stops.has(spot) }
+}
+
+// Each of the earlier waves is still there, with the same cause and all of its stops.
+spec fn keeps_stops(earlier: [Wave], waves: [Wave]) -> Bool {
+  earlier.size <= waves.size and every i, wave in earlier {
+    waves[i].cause == wave.cause and every spot in wave.stops { waves[i].stops.has(spot) }
+  }
+}
+
 pub type Tracer {
   pub readonly waves: List<Wave> = [],  // In order of their first stops.
   pub readonly blame: Blame,
@@ -44,13 +64,19 @@ pub fn Tracer.follow(edit self, turn: Turn) {
   proved require turn.road == @blame.road.after(turn.moves) and @blame.turn < max_turns
   claim @blame.road == turn.road and @blame.turn == old @blame.turn + 1
 
+  claim has_stops(@waves, @blame, turn.road.cars.size) and keeps_stops(old @waves, @waves)
+
   holders = @blame.follow(turn)
   cars = turn.road.cars
   for i in racer_count..cars.size {
+    invariant has_stops(@waves, @blame, i) and keeps_stops(old @waves, @waves)
+
     if cars[i].speed == 0 { @note_stop(@blame.link_of(i), cars[i].square) }
   }
 
   for racer in 0..racer_count {
+    invariant has_stops(@waves, @blame, cars.size) and keeps_stops(old @waves, @waves)
+
     if holders[racer] is some(cause) { @note_catch(cause, racer, cars[racer].square) }
     if @caught_in[racer] != @blame.cause_of(racer) { @caught_in[racer] = none }
   }
@@ -58,6 +84,8 @@ pub fn Tracer.follow(edit self, turn: Turn) {
 
 fn Tracer.note_stop(edit self, link: Link, square: Square) {
   proved require @blame.turn > 0 and link.place.abs() <= max_turns * max_drift
+  claim keeps_stops(old @waves, @waves)
+  claim has_stop(@waves, link.cause, Spot { turn: @blame.turn, square })
 
   Link { cause, place } = link
   spot = Spot { turn: @blame.turn, square }
@@ -72,6 +100,7 @@ fn Tracer.note_stop(edit self, link: Link, square: Square) {
 
 fn Tracer.note_catch(edit self, cause: Cause, racer: Racer, square: Square) {
   proved require @blame.turn > 0
+  claim keeps_stops(old @waves, @waves)
 
   if @caught_in[racer] == cause { return }
   at = @waves.find_last_where(wave => wave.cause == cause) else return  // It stopped no commuter.
