@@ -1,4 +1,6 @@
 import ./blame { Cause }
+import ./helpers { random_turns, traced }
+import ./start { starting_road }
 import ./waves { Catch }
 
 fn spot(turn: Size, square: Int) -> Spot { Spot { turn, square } }
@@ -55,3 +57,54 @@ test "the news covers just one turn" {
 }
 
 expect owner(1, 0) == "Ada's"
+
+fn is_in_cell(spot: Spot, first_turn: Int, square: Int) -> Bool {
+  first_turn <= spot.turn < first_turn + 3 and spot.square == square
+}
+
+// Works out one cell by itself. Where waves share it, the latest shows.
+fn cell(waves: [Wave], first_turn: Int, square: Int) -> Text {
+  if waves.last_where(wave => is_in_cell(wave.stops[0], first_turn, square)) is some(wave) {
+    return ["Y", "A", "B", "C"][wave.cause.author]
+  }
+
+  if waves.any(wave => wave.catches.any(each => is_in_cell(each.spot, first_turn, square))) {
+    return "*"
+  }
+
+  wave = waves.last_where(each => each.stops.any(stop => is_in_cell(stop, first_turn, square)))
+    else return " "
+  ["y", "a", "b", "c"][wave.cause.author]
+}
+
+test "the chart of a race has each wave in its own lane, letter and number" (seed: u32, calm: u8) {
+  (_, waves) = traced(starting_road(seed), random_turns(seed, calm))
+  lines = chart_lines(waves, 80)
+  for lane in Lane.all {
+    in_lane = waves.filter(wave => wave.cause.lane == lane)
+    top = lines.find_where(line => line.starts_with(" turn + {lane.name} lane")) else {
+      expect in_lane.is_empty()
+      continue
+    }
+
+    for row in 0..27 {
+      first_turn = 3 * row + 1
+      var expected = "{"{first_turn}".pad_start(5)} |", numbers = ""
+      for square in 0..60 {
+        expected += cell(in_lane, first_turn, square)
+        for i, wave in waves {
+          if wave.cause.lane == lane and is_in_cell(wave.stops[0], first_turn, square) {
+            numbers += " {i + 1}"
+          }
+        }
+      }
+
+      expect lines[top + 1 + row] == "{expected}|{numbers}"
+    }
+  }
+
+  for i, row in lines.last_items(waves.size) {
+    cause = waves[i].cause
+    expect row.trim().starts_with("{i + 1}  {["You", "Ada", "Bo", "Cy"][cause.author]} ")
+  }
+}

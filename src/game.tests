@@ -1,4 +1,5 @@
 import ./forecast { forecast }
+import ./helpers { traced }
 
 type Letter = f | h | l | s | b
 
@@ -142,4 +143,23 @@ test "the prompt says how far each move takes the player, if the rivals do as gu
   })
 
   expect game.prompt()[1] == "Your speed is {own.speed}. Next: {outcomes.join(", ")}?"
+}
+
+test "the closing chart has all the waves of the race that was driven" (
+  seed: u32,
+  moves: [Move; 30],
+) {
+  var game = Game(seed, 3)
+  _ = game.drive(moves)
+  (_, waves) = traced(starting_road(seed), game.race.history.turns.map(turn => turn.moves))
+  expect game.closing() == [""] + chart_lines(waves, 30) + [""] + view.result_lines(game.race)
+}
+
+test "when the computer drives for you, it steers your car" {
+  var game = Game(each(1, 2, 3), 1)
+  while not game.is_over() {
+    expected = choose(game.race, player)
+    _ = game.watch_turn()
+    expect game.race.history.turns.last()?.moves[player] == expected
+  }
 }

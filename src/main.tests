@@ -50,3 +50,12 @@ test "the player's wave is in the news, the chart and the closing chart" with sc
     expect output.count("\n    1  You braked         1  inner") == 2 and turns_in(output) == 1
   })
 }
+
+test "a race is as many laps as were asked for, or else three" with scenarios {
+  with_game(() => {
+    (option, laps) = each(("", 3), ("--laps 1", 1), ("--laps 4", 4))
+    totals = run_command("--watch --seed 1 {option}").stdout.lines().last() else ""
+    leader = totals.cut(',').0.cut_last(' ').1?.to_int() else 0
+    expect 60 * laps <= leader < 60 * laps + 5
+  })
+}

@@ -48,3 +48,11 @@ test "the result names every winner, and lists the racers in order" {
   expect steady_result([5, 4, 4, 4])[0] == "You win in 12 turns!"
   expect steady_result([5, 5, 4, 4])[0] == "You and Ada tie for the win in 12 turns!"
 }
+
+test "the lap is the player's own" {
+  var race = Race(road_of([inner(0, 5), outer(0, 1), outer(20, 1), outer(40, 1)]), 3)
+  for turn in 0..30 {
+    expect prompt_lines(race)[0].starts_with("Lap {5 * turn / 60 + 1} of 3. ")
+    race.play([:hold; 4])
+  }
+}

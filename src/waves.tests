@@ -114,6 +114,15 @@ test "a queue's wave passes through racers who stand nose to tail" {
   expect waves.map(wave => wave.cause.author) == [1]
 }
 
+test "it does so even if all four racers are in the queue" {
+  start = road_of([inner(12), inner(20), inner(16), inner(8), inner(55)])
+  var turns = List.filled(12, [Move.faster, :slower, :faster, :faster])
+  turns[each(4..12)][each(0, 2, 3)] = :brake
+  (history, waves) = traced(start, turns)
+  expect history.now().cars[..4].map(each => each.square) == [21, 23, 22, 20]
+  expect waves.map(wave => wave.cause.author) == [1]
+}
+
 test "a racer who is held up before any commuter stops is caught once it's a wave" {
   // Ada parks. The player is stuck behind her for some turns before the commuter arrives.
   start = road_of([inner(16), inner(20), outer(0), outer(30), inner(0)])
