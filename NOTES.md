@@ -32,7 +32,8 @@
   weaving at a standstill may even block both lanes for good. There's no limit on turns.
 - A wave is counted once it has stopped a commuter. Its author is the racer who braked, cut in, or
   dawdled (stayed below 3 by choice). A racer who joins a queue only passes on that queue's wave,
-  whatever move it makes while it has no room to go faster.
+  whatever move it makes while it has no room to go faster. But a brake there is its own act if the
+  lights stop a commuter short of the queue, and the car ahead didn't force a harder one.
 - A stopped commuter stays in the wave that stopped it until it moves, whoever acts ahead of it.
 - A racer is caught in a wave when one of its cars holds the racer below speed 3. That counts
   once, until the racer is back at 3, takes on another wave, or does something new to be blamed for.

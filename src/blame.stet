@@ -27,10 +27,14 @@ spec fn are_within(links: [Link?], limit: Int) -> Bool {
   }
 }
 
-// One of these links has the cause already, or it's from a move in this turn that wasn't `faster`.
-spec fn is_known(cause: Cause, links: [Link?], moves: Moves, turn: Int) -> Bool {
-  (any each in links { each?.cause == cause })
-    or (cause.turn == turn and moves[cause.author] != :faster)
+// Each cause is one of the earlier ones, or is from a move in this turn that wasn't `faster`.
+spec fn are_known(links: [Link?], earlier: [Link?], moves: Moves, turn: Int) -> Bool {
+  every each in links {
+    if each is some(link) {
+      (any given in earlier { given?.cause == link.cause })
+        or (link.cause.turn == turn and moves[link.cause.author] != :faster)
+    }
+  }
 }
 
 pub type Blame { pub readonly road: Road, pub readonly turn: TurnCount = 0, links: List<Link?> }
@@ -72,20 +76,13 @@ pub fn Blame.follow(edit self, turn: Turn) -> List<Cause?> {
   }
 
   // Causes are only handed on, apart from those of racers who did more than speed up in this turn.
-  claim every each in @links {
-    if each is some(link) { is_known(link.cause, old @links, turn.moves, @turn) }
-  }
+  claim are_known(@links, old @links, turn.moves, @turn)
 
   number = @turn + 1
   (before, cars) = (@road.cars[..], turn.road.cars[..])
-  brought = List.filled_by(cars.size, i => {
-    kept = @links[i].map(link => Link { ..link, place: link.place + cars[i].speed })
-    if i < racer_count and act_of(i, turn.moves[i], before[i], cars[i], kept) is some(act) {
-      Link { cause: Cause { author: i, act, turn: number, lane: cars[i].lane }, place: 0 }
-    } else {
-      kept
-    }
-  })
+  brought = @brought_to(turn)
+  may_queue =
+    List.filled_by(cars.size, i => i < racer_count and not answers_for_brake(i, before[i], cars))
 
   // A racer who joins a queue passes on its cause, rather than start a new wave. That takes a pass
   // for each racer, since they may all stand nose to tail.
@@ -94,21 +91,25 @@ pub fn Blame.follow(edit self, turn: Turn) -> List<Cause?> {
     invariant are_within(shown, @turn * max_drift + (pass + 1) * ring_size)
     invariant shown.size == cars.size
     invariant every i in racer_count..cars.size { shown[i] == brought[i] }
-    invariant every each in shown {
-      if each is some(link) { is_known(link.cause, @links, turn.moves, number) }
-    }
-
+    invariant are_known(shown, @links, turn.moves, number)
     invariant every i in 0..cars.size {
       if brought[i] is not none { shown[i] is not none }
     }
 
-    shown = spread(shown, cars, i => i < racer_count)
+    shown = spread(shown, cars, may_queue)
   }
 
   // The rest is in the order that the cars drove. A stopped commuter keeps its cause.
-  commuted = spread(shown, cars, i => i >= racer_count and before[i].speed > 0)
-  driven = spread(commuted, cars, i => i < racer_count)
+  commuted = spread(shown, cars, moving_commuters(before))
+  driven = spread(commuted, cars, may_queue)
 
+  // Each pass keeps what the one before it had. These steps keep the search short.
+  prove are_known(commuted, @links, turn.moves, number)
+  prove are_known(driven, @links, turn.moves, number)
+  prove are_within(commuted, @turn * max_drift + 6 * ring_size)
+  prove are_within(driven, number * max_drift)
+
+  // A slow car was slow before, and so had a cause, or else it has just been given one.
   prove every i in 0..cars.size {
     if cars[i].speed < cruising_speed and before[i].speed < cruising_speed { shown[i] is not none }
   }
@@ -129,17 +130,37 @@ pub fn Blame.follow(edit self, turn: Turn) -> List<Cause?> {
     slowing_has_a_reason(@road, turn.moves, cars, i, next_in_lane(i, cars))
   }
 
-  self = Blame {
-    road: turn.road,
-    turn: number,
-    links: List.filled_by(cars.size, i => if cars[i].speed < cruising_speed {
-      driven[i]
-    } else {
-      none
-    }),
-  }
+  self = Blame { road: turn.road, turn: number, links: for_slow_cars(driven, cars) }
+  List.filled_by(racer_count, racer => if may_queue[racer] {
+    from_holder(racer, commuted, cars)?.cause
+  } else {
+    none
+  })
+}
 
-  List.filled_by(racer_count, racer => from_holder(racer, commuted, cars)?.cause)
+// Gives each car the cause of what it does in this turn, or else the one that it had.
+fn Blame.brought_to(self, turn: Turn) -> List<Link?> {
+  proved require turn.road.cars.size == @links.size
+
+  List.filled_by(@links.size, i => {
+    now = turn.road.cars[i]
+    kept = @links[i].map(link => Link { ..link, place: link.place + now.speed })
+    if i < racer_count and act_of(i, turn.moves[i], @road.cars[i], now, kept) is some(act) {
+      Link { cause: Cause { author: i, act, turn: @turn + 1, lane: now.lane }, place: 0 }
+    } else {
+      kept
+    }
+  })
+}
+
+fn moving_commuters(cars: [Car]) -> List<Bool> {
+  List.filled_by(cars.size, i => i >= racer_count and cars[i].speed > 0)
+}
+
+fn for_slow_cars(links: [Link?], cars: [Car]) -> List<Link?> {
+  proved require links.size == cars.size
+
+  List.filled_by(cars.size, i => if cars[i].speed < cruising_speed { links[i] } else { none })
 }
 
 // Says what a racer did in this turn that it could be blamed for.
@@ -151,11 +172,28 @@ fn act_of(racer: Racer, move: Move, before: Car, now: Car, kept: Link?) -> Act? 
   if is_dawdling and kept?.cause.author != racer { :dawdling } else { none }
 }
 
-// Gives each chosen car that was held up the cause of the car ahead, if that has one.
-fn spread(links: [Link?], cars: [Car], is_chosen: fn(Size) -> Bool) -> List<Link?> {
-  proved require links.size == cars.size and are_within(links, max_turns * max_drift)
+// Even at the back of a queue, a brake is the racer's own doing if the car ahead didn't force a
+// harder one, and its lights stopped a commuter who had room to go on.
+fn answers_for_brake(racer: Racer, before: Car, cars: [Car]) -> Bool {
+  proved require racer < cars.size
 
-  List.filled_by(cars.size, i => if is_chosen(i) {
+  now = cars[racer]
+  if not now.is_braking or now.speed < before.speed + Move.brake.speed_change { return false }
+  for i in racer_count..cars.size {
+    is_stopped_short = cars[i].is_held and cars[i].speed == 0 and cars[i].gap_to(before) > 0
+    if is_stopped_short and next_in_lane(i, cars) == racer { return true }
+  }
+
+  false
+}
+
+// Gives each chosen car that was held up the cause of the car ahead, if that has one.
+fn spread(links: [Link?], cars: [Car], is_chosen: [Bool]) -> List<Link?> {
+  proved require links.size == cars.size == is_chosen.size
+    and are_within(links, max_turns * max_drift)
+  claim result.size == links.size
+
+  List.filled_by(cars.size, i => if is_chosen[i] {
     from_holder(i, links, cars) else links[i]
   } else {
     links[i]

@@ -28,8 +28,9 @@ fn steps(history: Timeline, turn: Size) -> List<Step> {
   (before, after) = (history.road_at(turn - 1).cars, history.road_at(turn).cars)
 
   // The racers drive after the commuters, but each sees the other racers where they were.
-  var grid = [[-1; 60]; 2], racers_view = [[false; 60]; 2]
+  var steered = [[-1; 60]; 2], grid = [[-1; 60]; 2], racers_view = [[false; 60]; 2]
   for i, now in after {
+    steered[Int(now.lane)][before[i].square] = i
     grid[Int(now.lane)][now.square] = i
     racers_view[Int(now.lane)][if i < 4 { before[i].square } else { now.square }] = true
   }
@@ -39,10 +40,15 @@ fn steps(history: Timeline, turn: Size) -> List<Step> {
     var square = now.square + 1
     while grid[lane][square % 60] < 0 { square += 1 }
 
+    // Brake lights matter to the first car behind, if it's a commuter who is 2 to 8 squares back.
+    move = history.turns[turn - 1].moves.get(i) else Move.faster
+    behind = [1, 2, 3, 4, 5, 6, 7, 8].map(n => steered[lane][(was.square - n).floor_mod(60)])
+    is_seen = behind.find_where(car => car >= 0) is some(gap) and gap > 0 and behind[gap] >= 4
+    is_own_brake = move == :brake and is_seen and now.speed == max(was.speed - 2, 0)
+
     // A commuter that's moving always tries to speed up. A racer may not.
     is_blocked = if i < 4 { racers_view[lane][(now.square + 1) % 60] } else { was.speed > 0 }
-    is_held_up = now.speed < 3 and now.speed <= was.speed and is_blocked
-    move = history.turns[turn - 1].moves.get(i) else Move.faster
+    is_held_up = now.speed < 3 and now.speed <= was.speed and is_blocked and not is_own_brake
     act: Act? = if move == :brake {
       :braking
     } else if now.lane != was.lane {

@@ -1,5 +1,5 @@
 import ./forecast { forecast }
-import ./helpers { traced }
+import ./helpers { random_turns, traced }
 
 type Letter = f | h | l | s | b
 
@@ -145,14 +145,12 @@ test "the prompt says how far each move takes the player, if the rivals do as gu
   expect game.prompt()[1] == "Your speed is {own.speed}. Next: {outcomes.join(", ")}?"
 }
 
-test "the closing chart has all the waves of the race that was driven" (
-  seed: u32,
-  moves: [Move; 30],
-) {
-  var game = Game(seed, 3)
-  _ = game.drive(moves)
-  (_, waves) = traced(starting_road(seed), game.race.history.turns.map(turn => turn.moves))
-  expect game.closing() == [""] + chart_lines(waves, 30) + [""] + view.result_lines(game.race)
+test "the closing chart has all the waves of the race that was driven" (seed: u32, calm: u8) {
+  var game = Game(seed, 9)
+  turns = random_turns(seed, calm)
+  for moves in turns { game.play(moves) }
+  (_, waves) = traced(starting_road(seed), turns)
+  expect game.closing() == [""] + chart_lines(waves, 80) + [""] + view.result_lines(game.race)
 }
 
 test "when the computer drives for you, it steers your car" {

@@ -98,6 +98,7 @@ pub fn Road.after(self, moves: Moves) -> Road {
   }
 
   claim have_headway(result.cars)
+  claim every racer in 0..racer_count { result.cars[racer].is_braking == (moves[racer] == :brake) }
 
   Road { cars: drive_racers(drive_commuters(steer(@cars, moves)), moves) }
 }

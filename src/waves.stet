@@ -64,6 +64,7 @@ pub fn Tracer.follow(edit self, turn: Turn) {
   proved require turn.road == @blame.road.after(turn.moves) and @blame.turn < max_turns
   claim @blame.road == turn.road and @blame.turn == old @blame.turn + 1
 
+  // Every commuter that's standing still is noted, and no earlier stop is lost.
   claim has_stops(@waves, @blame, turn.road.cars.size) and keeps_stops(old @waves, @waves)
 
   holders = @blame.follow(turn)

@@ -76,15 +76,26 @@ test "a racer who only ever speeds up is never blamed" (seed: u32, calm: u8, inn
   expect traced(starting_road(seed), turns).1.all(wave => wave.cause.author != innocent)
 }
 
-test "a racer isn't blamed for standing in a queue that it can't leave" {
-  // Ada parks, and a commuter and then the player pull up behind her. Bo is parked alongside.
+// Ada parks, and a commuter and then the player pull up behind her, with Bo parked alongside. The
+// player then makes these moves as a second commuter arrives. Returns where that one stops, and the
+// authors of the waves.
+fn wait_in_queue(moves: [Move]) -> (Square, List<Racer>) {
   start =
     road_of([inner(12), inner(20), outer(21, 0), outer(30, 0), inner(16), inner(0), inner(50)])
   parking = List.filled(4, [Move.faster, :slower, :hold, :hold])
-  waiting = List.filled(12, [each(Move.all), :hold, :hold, :hold])
-  (history, waves) = traced(start, parking + waiting)
+  (history, waves) = traced(start, parking + moves.map(move => solo(move)))
   expect history.turns[3..].all(turn => turn.road.cars[0].square == 21)
-  expect history.now().cars[5].speed == 0 and waves.map(wave => wave.cause.author) == [1]
+  expect history.now().cars[5].speed == 0
+  (history.now().cars[5].square, waves.map(wave => wave.cause.author))
+}
+
+test "a racer isn't blamed for standing in a queue that it can't leave" {
+  expect wait_in_queue(List.filled(12, each(Move.faster, :hold, :lane, :slower))) == (20, [1])
+}
+
+test "a racer in a queue is blamed for braking only if that stops a commuter short" {
+  expect wait_in_queue(List.filled(12, Move.brake)) == (15, [1, 0])
+  expect wait_in_queue([Move.brake] + List.filled(11, Move.hold)) == (20, [1])
 }
 
 fn traffic(road: Road) -> List<(Lane, Square, Int)> {
@@ -115,9 +126,10 @@ test "a queue's wave passes through racers who stand nose to tail" {
 }
 
 test "it does so even if all four racers are in the queue" {
+  // Cy is last in line, so he hides the others' brake lights.
   start = road_of([inner(12), inner(20), inner(16), inner(8), inner(55)])
   var turns = List.filled(12, [Move.faster, :slower, :faster, :faster])
-  turns[each(4..12)][each(0, 2, 3)] = :brake
+  turns[each(4..12)][each(0, 2)] = :brake
   (history, waves) = traced(start, turns)
   expect history.now().cars[..4].map(each => each.square) == [21, 23, 22, 20]
   expect waves.map(wave => wave.cause.author) == [1]
