@@ -6,6 +6,9 @@
   start a quarter of a lap apart, and each counts laps from its own square.
 - "None enters or leaves the road" leaves no place for a racer who has finished. So the race ends
   for everybody on the turn that the first racer finishes.
+- SPEC.md gives each wave one author, but a stop can have two: a queue, and a racer who brakes at
+  the back of it. The rules below choose one. Under them, a racer whom the queue forces to slow by
+  more than a brake would isn't blamed, even if its lights stop a commuter.
 
 ## Rules that must always hold
 1. No two cars are ever on the same square, and no car passes through another.
@@ -14,6 +17,7 @@
 4. If the drivers make the choices that a forecast assumed, it comes true square for square.
 5. Every jam is traced to the racer who started it. Traffic that nobody disturbs never jams.
 6. The first racer to finish the laps wins, and nobody drives on after that.
+7. Rivals don't see your move before they choose theirs.
 
 ## Other rules that a player would notice
 - In a turn, the racers steer, then the commuters drive, and then the racers drive. So a racer can
@@ -25,8 +29,8 @@
 - If several racers finish on one turn, the farthest wins. Racers who are level share the win.
 - A line with any slip in it makes no move. Moves that are left over at the finish are dropped.
 - The end of the input counts as `quit`. Both print the closing chart, and exit with 0.
-- Rivals don't see your move before they choose theirs, and `look` doesn't see theirs. It guesses
-  that a racer speeds up, or pulls out if it's hemmed in and the other lane is more open.
+- `look` doesn't see the rivals' moves. It guesses that a racer speeds up, or pulls out if it's
+  hemmed in and the other lane is more open.
 - `look` draws 5 turns, or the whole plan if that's longer, and then lists 20 more turns' waves.
 - A computer driver who is stopped always moves off once there's room. A player may park, and by
   weaving at a standstill may even block both lanes for good. There's no limit on turns.
