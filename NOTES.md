@@ -41,5 +41,5 @@
 - A stopped commuter stays in the wave that stopped it until it moves, whoever acts ahead of it.
 - A racer is caught in a wave when one of its cars holds the racer below speed 3. That counts
   once, until the racer is back at 3, takes on another wave, or does something new to be blamed for.
-- "Squares back" is how far behind its first stop a wave has stopped a commuter. An author who crawls
-  on below 3 and stops more of them farther ahead adds to the same wave, but not to that figure.
+- "Squares back" is how far behind its first stop a wave has stopped a commuter. An author who
+  crawls on below 3 and stops more of them farther ahead adds to the wave, but not to that figure.
