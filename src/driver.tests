@@ -33,3 +33,14 @@ test "playing the traffic forward beats holding the pedal down" {
   while not race.is_over() { race.play(with_rivals(race, :faster)) }
   expect not race.has_won(player)
 }
+
+test "a leader who is three squares from the finish takes the win" {
+  // Ada has driven 57 squares of a one-lap race, and the player 55. Both are at speed 3.
+  var race = Race(road_of([inner(0, 1), outer(0), inner(30, 1), outer(30, 1)]), 1)
+  for move in [Move.faster, :hold, :faster] { race.play([move, :hold, move, move]) }
+  for _ in 0..16 { race.play([:hold; 4]) }
+  expect race.distances == [55, 57, 55, 55]
+
+  while not race.is_over() { race.play([:faster, choose(race, 1), :hold, :hold]) }
+  expect race.has_won(1)
+}
