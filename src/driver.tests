@@ -1,4 +1,6 @@
-import ./helpers { inner, outer, road_of, solo_road }
+import ./car { Car }
+import ./forecast { assumed_moves }
+import ./helpers { inner, outer, random_turns, road_of, solo_road }
 import ./start { starting_road }
 
 test "on an open road, a driver speeds up" {
@@ -43,4 +45,52 @@ test "a leader who is three squares from the finish takes the win" {
 
   while not race.is_over() { race.play([:faster, choose(race, 1), :hold, :hold]) }
   expect race.has_won(1)
+}
+
+// Plays the move in a copy of the race, with the others doing as a forecast would guess.
+fn would_win(take race: Race, racer: Racer, move: Move) -> Bool {
+  race.play(assumed_moves(race.road(), racer, move))
+  race.has_won(racer)
+}
+
+test "a driver who can see a winning move makes one" (seed: u32, calm: u8) {
+  var race = Race(starting_road(seed), 1)
+  for moves in random_turns(seed, calm) {
+    if race.is_over() { break }
+    for racer in 0..racer_count {
+      if Move.all.any(move => would_win(race, racer, move)) {
+        expect would_win(race, racer, choose(race, racer))
+      }
+    }
+
+    race.play(moves)
+  }
+}
+
+// The racer has the inner lane to itself, and the others stay parked. It makes the opening moves,
+// and then either chooses for itself or only speeds up.
+fn turns_to_finish(racer: Racer, opening: [Move], is_choosing: Bool) -> Int {
+  var cars: List<Car> = [outer(10, 0), outer(30, 0), outer(50, 0)]
+  cars.insert(racer, inner(0))
+  var race = Race(road_of(cars), 1)
+  while not race.is_over() {
+    var moves = [Move.hold; 4]
+    moves[racer] = opening.get(race.turn())
+      else if is_choosing { choose(race, racer) } else { :faster }
+    race.play(moves)
+  }
+
+  race.turn()
+}
+
+type MoveInLane = Move where it != :lane
+
+test "on an open road, a driver with no spite finishes as soon as it can" (
+  opening: [MoveInLane; 16],
+) {
+  for racer, driver in Driver.all {
+    if driver.spite > 0 { continue }
+    expect turns_to_finish(racer, opening, is_choosing: true)
+      == turns_to_finish(racer, opening, is_choosing: false)
+  }
 }
