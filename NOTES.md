@@ -32,6 +32,8 @@
 - `look` doesn't see the rivals' moves. It guesses that a racer speeds up, or pulls out if it's
   hemmed in and the other lane is more open.
 - `look` draws 5 turns, or the whole plan if that's longer, and then lists 20 more turns' waves.
+- A computer driver takes a win that it forecasts for this turn, however spiteful it is. It guesses
+  the others' moves as `look` does, so it can still be surprised at the line.
 - A computer driver who is stopped always moves off once there's room. A player may park, and by
   weaving at a standstill may even block both lanes for good. There's no limit on turns.
 - A wave is counted once it has stopped a commuter. Its author is the racer who braked, cut in, or

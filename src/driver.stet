@@ -1,8 +1,8 @@
 // Who is racing, and how a computer driver picks a move.
-import ./car { top_speed }
-import ./forecast { forecast }
-import ./race { Race }
-import ./road { Move, Moves, Racer, racer_count }
+import ./car { ring_size, top_speed }
+import ./forecast { assumed_moves, forecast }
+import ./race { Distances, Race }
+import ./road { Move, Moves, Racer, Road, racer_count }
 import ./timeline { Timeline }
 
 // `foresight` is how many turns a driver plays forward. `spite` is how many squares of its own it
@@ -35,8 +35,11 @@ pub fn with_rivals(race: Race, player_move: Move) -> Moves {
   moves
 }
 
-// Forecasts every pair of moves, and begins on the best pair. A tie goes to the earlier move.
+// Takes a win if there's one in sight. Otherwise forecasts every pair of moves, and begins on the
+// best pair. A tie goes to the earlier move.
 pub fn choose(race: Race, racer: Racer) -> Move {
+  if winning_move(race, racer) is some(move) { return move }
+
   // A computer driver never parks. Left to its forecasts, it would sometimes block the road for
   // good.
   own = race.road().cars[racer]
@@ -57,6 +60,21 @@ pub fn choose(race: Race, racer: Racer) -> Move {
   best
 }
 
+// Of the moves that are forecast to win the race in this turn, returns the one that goes farthest.
+fn winning_move(race: Race, racer: Racer) -> Move? {
+  var best: Move? = none, farthest = 0
+  for move in Move.all {
+    distances = driven(race.distances, race.road().after(assumed_moves(race.road(), racer, move)))
+    own = distances[racer]
+    if race.is_finish(own) and own >= best_rival(distances, racer) and own > farthest {
+      best = move
+      farthest = own
+    }
+  }
+
+  best
+}
+
 // Adds up how well the racer stands after each turn, so that an early gain counts for more than a
 // late and less certain one. Once the race would be over, the standings stay as they are.
 fn prospects(race: Race, racer: Racer, future: Timeline) -> Int {
@@ -68,13 +86,27 @@ fn prospects(race: Race, racer: Racer, future: Timeline) -> Int {
     invariant score.abs() <= i * (1 << 56)
 
     if not distances.any(distance => race.is_finish(distance)) {
-      for each in 0..racer_count { distances[each] += turn.road.cars[each].speed }
+      distances = driven(distances, turn.road)
     }
 
-    score += 10 * distances[racer] - driver_of(racer).spite * best_rival(distances, racer)
+    // The final standings are counted back from the line. If the winner's squares beyond it
+    // counted, it would pay to ease off short of the line, and cross it later with a longer stride.
+    (own, rival) = (distances[racer], best_rival(distances, racer))
+    lead = max(own, rival)
+    beyond = if race.is_finish(lead) { lead % ring_size } else { 0 }
+    score += 10 * (own - beyond) - driver_of(racer).spite * (rival - beyond)
   }
 
   score
+}
+
+// Adds the squares that each racer drove in the turn that led to this road.
+fn driven(distances: Distances, road: Road) -> Distances {
+  proved require every distance in distances { distance <= Size.largest() - top_speed }
+
+  var after = distances
+  for racer in 0..racer_count { after[racer] = distances[racer] + road.cars[racer].speed }
+  after
 }
 
 fn best_rival(distances: [Size], racer: Racer) -> Size {

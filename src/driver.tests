@@ -1,5 +1,4 @@
 import ./car { Car }
-import ./forecast { assumed_moves }
 import ./helpers { inner, outer, random_turns, road_of, solo_road }
 import ./start { starting_road }
 
