@@ -162,3 +162,35 @@ test "a jam that its author starts again farther on hasn't traveled backward" {
   expect wave.stops[0].square == 12 and wave.stops.last()?.square == 54
   expect wave.reach() == 0
 }
+
+test "a brake that stops a commuter is the braker's, even if a rival cuts in ahead of it" {
+  start = road_of([inner(20, 4), outer(22), outer(40), outer(50), inner(14)])
+  (_, waves) = traced(start, [[:brake, :lane, :hold, :hold]])
+  expect waves.map(wave => wave.cause)
+    == [Cause { author: 0, act: :braking, turn: 1, lane: :inner }]
+}
+
+test "a cut-in that stops a commuter isn't put down to a rival who brakes farther ahead" {
+  start = road_of([outer(39), inner(42), outer(10), outer(20), inner(38)])
+  (_, waves) = traced(start, [[:lane, :brake, :hold, :hold]])
+  expect waves.map(wave => wave.cause)
+    == [Cause { author: 0, act: :cutting_in, turn: 1, lane: :inner }]
+}
+
+test "a rival who never drops below cruising speed isn't blamed for a racer who cuts in behind" {
+  // Ada brakes from 5 to 3. The player cuts in right behind her, and a commuter stops a turn later.
+  start = road_of([outer(19), inner(20, 5), outer(40), outer(50), inner(16)])
+  (_, waves) = traced(start, [[:lane, :brake, :hold, :hold]], 1)
+  expect waves.map(wave => wave.cause)
+    == [Cause { author: 0, act: :cutting_in, turn: 1, lane: :inner }]
+}
+
+test "a racer who brakes as it slams into a queue is blamed for its lights, and is caught once" {
+  // Ada's brake stops a commuter at 21. The player comes up at speed 5, with another 8 squares
+  // back.
+  start = road_of([inner(13, 5), inner(25), outer(40), outer(50), inner(21), inner(7)])
+  (history, waves) = traced(start, [[:hold, :brake, :hold, :hold], solo(:brake)], 1)
+  expect history.now().cars[5].square == 10
+  expect waves.map(wave => wave.cause.author) == [1, 0]
+  expect waves[0].catches == [Catch { racer: 0, spot: Spot { turn: 2, square: 20 } }]
+}
