@@ -1,8 +1,7 @@
 // Compares the tracer with a plain model. The tracer hands causes forward, from turn to turn. The
 // model starts at a stopped car and works back through the race, and reads only the moves and each
 // car's lane, square and speed.
-import ./helpers { random_turns, traced }
-import ./start { starting_road }
+import ./helpers { random_races }
 import ./timeline { Timeline }
 import ./waves { Catch, Spot }
 
@@ -107,41 +106,43 @@ test "each stopped commuter is put down to the act that the model traces it to" 
   seed: u32,
   calm: u8,
 ) {
-  (history, waves) = traced(starting_road(seed), random_turns(seed, calm))
-  race = replay(history)
-  for i, turn in race {
-    for car, step in turn {
-      if car < 4 or step.speed > 0 { continue }
-      charted = waves.filter(
-        wave => Int(wave.cause.lane) == step.lane
-          and wave.stops.any(spot => spot.turn == i + 1 and spot.square == step.square)
-      )
-      expect charted.size == 1 and charted[0].cause == blamed(race, i + 1, car)
+  for (history, waves) in random_races(seed, calm) {
+    race = replay(history)
+    for i, turn in race {
+      for car, step in turn {
+        if car < 4 or step.speed > 0 { continue }
+        charted = waves.filter(
+          wave => Int(wave.cause.lane) == step.lane
+            and wave.stops.any(spot => spot.turn == i + 1 and spot.square == step.square)
+        )
+        expect charted.size == 1 and charted[0].cause == blamed(race, i + 1, car)
+      }
     }
   }
 }
 
 test "a wave's catches are the times that one of its cars held up a racer" (seed: u32, calm: u8) {
-  (history, waves) = traced(starting_road(seed), random_turns(seed, calm))
-  race = replay(history)
-  for wave in waves {
-    // A racer is counted once, for as long as it stays below 3 on account of this wave.
-    var expected = List<Catch>(), is_counted = [false; 4]
-    for turn in wave.first_turn()..=race.size {
-      for racer in 0..4 {
-        step = race[turn - 1][racer]
-        if holder(race, turn, racer) == wave.cause and not is_counted[racer] {
-          expected.push(Catch { racer, spot: Spot { turn, square: step.square } })
-          is_counted[racer] = true
-        }
+  for (history, waves) in random_races(seed, calm) {
+    race = replay(history)
+    for wave in waves {
+      // A racer is counted once, for as long as it stays below 3 on account of this wave.
+      var expected = List<Catch>(), is_counted = [false; 4]
+      for turn in wave.first_turn()..=race.size {
+        for racer in 0..4 {
+          step = race[turn - 1][racer]
+          if holder(race, turn, racer) == wave.cause and not is_counted[racer] {
+            expected.push(Catch { racer, spot: Spot { turn, square: step.square } })
+            is_counted[racer] = true
+          }
 
-        if is_counted[racer] {
-          is_counted[racer] = step.speed < 3 and blamed(race, turn, racer) == wave.cause
+          if is_counted[racer] {
+            is_counted[racer] = step.speed < 3 and blamed(race, turn, racer) == wave.cause
+          }
         }
       }
-    }
 
-    expect wave.catches == expected
+      expect wave.catches == expected
+    }
   }
 }
 
@@ -171,15 +172,16 @@ test "a wave's reach is how far behind its first stop it has stopped a commuter"
   seed: u32,
   calm: u8,
 ) {
-  (history, waves) = traced(starting_road(seed), random_turns(seed, calm))
-  race = replay(history)
-  for wave in waves {
-    places = wave.stops.map(spot => {
-      car = history.road_at(spot.turn).cars
-        .find_where(each => each.lane == wave.cause.lane and each.square == spot.square)
-      blamed_place(race, spot.turn, car else panic("a stop is where a car stood"))
-    })
+  for (history, waves) in random_races(seed, calm) {
+    race = replay(history)
+    for wave in waves {
+      places = wave.stops.map(spot => {
+        car = history.road_at(spot.turn).cars
+          .find_where(each => each.lane == wave.cause.lane and each.square == spot.square)
+        blamed_place(race, spot.turn, car else panic("a stop is where a car stood"))
+      })
 
-    expect wave.reach() == places.map(place => places[0] - place).max()
+      expect wave.reach() == places.map(place => places[0] - place).max()
+    }
   }
 }

@@ -1,7 +1,8 @@
 // Small roads and long races for the tests.
 import random
-import ./car { Car, Speed, Square }
+import ./car { Car, Lane, Speed, Square }
 import ./road { Move, Moves, Road }
+import ./start { starting_road }
 import ./timeline { Timeline }
 import ./waves { Tracer, Wave }
 
@@ -52,4 +53,37 @@ pub fn random_turns(seed: u32, calm: u8) -> List<Moves> {
   }
 
   turns
+}
+
+// The racers and four commuters start in a bunch, each about as close as flowing traffic can be.
+fn bunched_road(edit rng: random.Rng) -> Road {
+  var cars = List.filled(8, inner(0)), order = List.filled_by(8, i => i), filled = [0; 2]
+  rng.shuffle(edit order)
+  for i in order {
+    lane = rng.below(2)
+    speed: Speed = if i < 4 { rng.between(3, 5) } else { 3 }
+    filled[lane] += speed + rng.between(1, 2)
+    cars[i] = Car { lane: Lane.all[lane], square: filled[lane], speed }
+  }
+
+  road_of(cars)
+}
+
+const bunched_moves: List<Move> = [:faster, :hold, :slower, :lane, :lane, :lane, :brake, :brake]
+
+// Traces one long race, and many short ones from a bunch. The racers seldom meet in a long one.
+pub fn random_races(seed: u32, calm: u8) -> List<(Timeline, List<Wave>)> {
+  var rng = random.new(seed), races = List<(Timeline, List<Wave>)>()
+  races.push(traced(starting_road(seed), random_turns(seed, calm)))
+  for _ in 0..60 {
+    turns = List.filled_by(4, _ => {
+      var moves = [Move.faster; 4]
+      for edit move in moves { move = bunched_moves[rng.below(bunched_moves.size)] }
+      moves
+    })
+
+    races.push(traced(bunched_road(edit rng), turns))
+  }
+
+  races
 }

@@ -1,7 +1,8 @@
 import ./car { Lane }
-import ./helpers { inner, outer, random_turns, road_of, solo, traced }
+import ./helpers { inner, outer, random_races, random_turns, road_of, solo, traced }
 import ./road { Move, Moves }
 import ./start { starting_road }
+import ./timeline { Timeline }
 
 test "one tap starts one wave, which outlives it and comes around to everybody in its lane" {
   (_, waves) = traced(starting_road(1), [[:brake, :faster, :faster, :faster]], 29)
@@ -45,29 +46,30 @@ test "every stopped commuter is in just one wave, whose author did what it says"
   seed: u32,
   calm: u8,
 ) {
-  (history, waves) = traced(starting_road(seed), random_turns(seed, calm))
-  var stopped = List<(Int, Int, Int)>()
-  for i, turn in history.turns {
-    for each in turn.road.cars[4..] {
-      if each.speed == 0 { stopped.push((i + 1, Int(each.lane), each.square)) }
+  for (history, waves) in random_races(seed, calm) {
+    var stopped = List<(Int, Int, Int)>()
+    for i, turn in history.turns {
+      for each in turn.road.cars[4..] {
+        if each.speed == 0 { stopped.push((i + 1, Int(each.lane), each.square)) }
+      }
     }
-  }
 
-  var charted = List<(Int, Int, Int)>()
-  for wave in waves {
-    cause = wave.cause
-    for spot in wave.stops { charted.push((spot.turn, Int(cause.lane), spot.square)) }
+    var charted = List<(Int, Int, Int)>()
+    for wave in waves {
+      cause = wave.cause
+      for spot in wave.stops { charted.push((spot.turn, Int(cause.lane), spot.square)) }
 
-    turn = history.turns[cause.turn - 1]
-    expect cause.turn <= wave.first_turn() and turn.road.cars[cause.author].lane == cause.lane
-    expect match cause.act {
-      :braking => turn.moves[cause.author] == :brake
-      :cutting_in => history.road_at(cause.turn - 1).cars[cause.author].lane != cause.lane
-      :dawdling => turn.road.cars[cause.author].speed < 3
+      turn = history.turns[cause.turn - 1]
+      expect cause.turn <= wave.first_turn() and turn.road.cars[cause.author].lane == cause.lane
+      expect match cause.act {
+        :braking => turn.moves[cause.author] == :brake
+        :cutting_in => history.road_at(cause.turn - 1).cars[cause.author].lane != cause.lane
+        :dawdling => turn.road.cars[cause.author].speed < 3
+      }
     }
-  }
 
-  expect charted.sorted() == stopped.sorted()
+    expect charted.sorted() == stopped.sorted()
+  }
 }
 
 test "a racer who only ever speeds up is never blamed" (seed: u32, calm: u8, innocent: Racer) {
@@ -98,6 +100,13 @@ test "a racer in a queue is blamed for braking only if that stops a commuter sho
   expect wait_in_queue([Move.brake] + List.filled(11, Move.hold)) == (20, [1])
 }
 
+// Replays a turn with one racer speeding up in place of its move.
+fn without_move(history: Timeline, turn: Size, racer: Racer) -> Road {
+  var moves = copy history.turns[turn - 1].moves
+  moves[racer] = :faster
+  history.road_at(turn - 1).after(moves)
+}
+
 fn traffic(road: Road) -> List<(Lane, Square, Int)> {
   road.cars.map(each => (each.lane, each.square, Int(each.waited)))
 }
@@ -106,12 +115,57 @@ test "nobody is blamed for a move that left the traffic just as speeding up woul
   seed: u32,
   calm: u8,
 ) {
-  (history, waves) = traced(starting_road(seed), random_turns(seed, calm))
-  for wave in waves {
-    turn = history.turns[wave.cause.turn - 1]
-    var innocent = copy turn.moves
-    innocent[wave.cause.author] = :faster
-    expect traffic(history.road_at(wave.cause.turn - 1).after(innocent)) != traffic(turn.road)
+  for (history, waves) in random_races(seed, calm) {
+    for wave in waves {
+      Cause { author, turn, .. } = wave.cause
+      expect traffic(without_move(history, turn, author)) != traffic(history.road_at(turn))
+    }
+  }
+}
+
+fn slow_traffic(road: Road) -> List<(Lane, Square, Int)> {
+  road.cars.filter(each => each.speed < 3).map(each => (each.lane, each.square, Int(each.waited)))
+}
+
+test "nobody is blamed for braking or dawdling that slowed no car below 3" (seed: u32, calm: u8) {
+  for (history, waves) in random_races(seed, calm) {
+    for wave in waves {
+      Cause { author, act, turn, .. } = wave.cause
+      if act == :cutting_in { continue }
+      expect slow_traffic(without_move(history, turn, author))
+        != slow_traffic(history.road_at(turn))
+    }
+  }
+}
+
+// Says whether a racer has just changed lane, and ended up right behind a car that stands still.
+fn has_joined_queue(history: Timeline, turn: Size, racer: Racer) -> Bool {
+  cars = history.road_at(turn).cars
+  own = cars[racer]
+  own.lane != history.road_at(turn - 1).cars[racer].lane
+    and cars.any(each => each.lane == own.lane and own.gap_to(each) == 0 and each.speed == 0)
+}
+
+test "a commuter who would have driven on but for a racer's move is in that move's wave" (
+  seed: u32,
+  calm: u8,
+) {
+  for (history, waves) in random_races(seed, calm) {
+    for turn in 1..=history.turns.size {
+      (before, now) = (history.road_at(turn - 1).cars, history.road_at(turn).cars)
+      for racer in 0..4 {
+        if has_joined_queue(history, turn, racer) { continue }
+        for i, spared in without_move(history, turn, racer).cars {
+          is_stopped = i >= 4 and before[i].speed > 0 and now[i].speed == 0 and spared.speed > 0
+
+          // A racer who leaves the lane may uncover another's brake lights, and isn't to blame.
+          if not is_stopped or now[racer].lane != now[i].lane { continue }
+          spot = Spot { turn, square: now[i].square }
+          charted = waves.filter(wave => wave.cause.lane == now[i].lane and wave.stops.has(spot))
+          expect charted.map(wave => (wave.cause.author, wave.cause.turn)) == [(racer, turn)]
+        }
+      }
+    }
   }
 }
 
