@@ -1,4 +1,4 @@
-import ./car { Lane }
+import ./car { Car, Lane }
 import ./helpers { inner, outer, random_races, random_turns, road_of, solo, traced }
 import ./road { Move, Moves }
 import ./start { starting_road }
@@ -138,12 +138,13 @@ test "nobody is blamed for braking or dawdling that slowed no car below 3" (seed
   }
 }
 
-// Says whether a racer has just changed lane, and ended up right behind a car that stands still.
+// Says whether a racer has just changed lane, and ended up right behind a car that was standing
+// still and hasn't moved off.
 fn has_joined_queue(history: Timeline, turn: Size, racer: Racer) -> Bool {
-  cars = history.road_at(turn).cars
-  own = cars[racer]
-  own.lane != history.road_at(turn - 1).cars[racer].lane
-    and cars.any(each => each.lane == own.lane and own.gap_to(each) == 0 and each.speed == 0)
+  (before, now) = (history.road_at(turn - 1).cars, history.road_at(turn).cars)
+  own = now[racer]
+  ahead = now.find_where(each => each.lane == own.lane and own.gap_to(each) == 0) else return false
+  own.lane != before[racer].lane and before[ahead].speed == 0 and now[ahead].speed == 0
 }
 
 test "a commuter who would have driven on but for a racer's move is in that move's wave" (
@@ -247,4 +248,19 @@ test "a racer who brakes as it slams into a queue is blamed for its lights, and 
   expect history.now().cars[5].square == 10
   expect waves.map(wave => wave.cause.author) == [1, 0]
   expect waves[0].catches == [Catch { racer: 0, spot: Spot { turn: 2, square: 20 } }]
+}
+
+test "a cut-in isn't put down to a rival ahead who only stops in the same turn" {
+  // In the last turn, Ada cuts in ahead of a commuter, as Cy brakes with no room to do otherwise.
+  racers: List<Car> = [inner(26), inner(7, 5), outer(7, 5), outer(13, 5)]
+  start = road_of(racers + [inner(21), inner(17), outer(18), inner(12)])
+  turns: List<Moves> = [
+    [:lane, :hold, :hold, :slower],
+    [:lane, :hold, :brake, :faster],
+    [:brake, :lane, :brake, :lane],
+    [:lane, :lane, :lane, :brake],
+  ]
+
+  (_, waves) = traced(start, turns)
+  expect waves.last()?.cause == Cause { author: 1, act: :cutting_in, turn: 4, lane: :inner }
 }
