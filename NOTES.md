@@ -6,9 +6,9 @@
   start a quarter of a lap apart, and each counts laps from its own square.
 - "None enters or leaves the road" leaves no place for a racer who has finished. So the race ends
   for everybody on the turn that the first racer finishes.
-- SPEC.md gives each wave one author, but a stop can have two: a queue, and a racer who brakes at
-  the back of it. The rules below choose one. Under them, a racer whom the queue forces to slow by
-  more than a brake would isn't blamed, even if its lights stop a commuter.
+- SPEC.md gives each wave one author, but a stop can have two. A racer who cuts in behind a standing
+  car may stop a commuter a little sooner than that queue would have. The stop stays with the queue.
+  Should it start a wave of the racer's own, as brake lights there do?
 
 ## Rules that must always hold
 1. No two cars are ever on the same square, and no car passes through another.
@@ -38,10 +38,11 @@
   weaving at a standstill may even block both lanes for good. There's no limit on turns.
 - A wave is counted once it has stopped a commuter. Its author is the racer who braked, cut in, or
   dawdled (stayed below 3 by choice). A racer who joins a queue only passes on that queue's wave,
-  whatever move it makes while it has no room to go faster. But a brake there is its own act if the
-  lights stop a commuter short of the queue, and the car ahead didn't force a harder one.
+  while it has no room to go faster. But a brake is always its own act if the lights stop a commuter
+  who had room, and so is a cut-in, unless the car ahead was standing still and stays so.
 - A stopped commuter stays in the wave that stopped it until it moves, whoever acts ahead of it.
 - A racer is caught in a wave when one of its cars holds the racer below speed 3. That counts
-  once, until the racer is back at 3, takes on another wave, or does something new to be blamed for.
+  once, until the racer is back at 3, takes on another wave, or does something new to be blamed for
+  while that wave isn't holding it.
 - "Squares back" is how far behind its first stop a wave has stopped a commuter. An author who
   crawls on below 3 and stops more of them farther ahead adds to the wave, but not to that figure.

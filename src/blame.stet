@@ -82,7 +82,7 @@ pub fn Blame.follow(edit self, turn: Turn) -> List<Cause?> {
   (before, cars) = (@road.cars[..], turn.road.cars[..])
   brought = @brought_to(turn)
   may_queue =
-    List.filled_by(cars.size, i => i < racer_count and not answers_for_brake(i, before[i], cars))
+    List.filled_by(cars.size, i => i < racer_count and not answers_for_move(i, before, cars))
 
   // A racer who joins a queue passes on its cause, rather than start a new wave. That takes a pass
   // for each racer, since they may all stand nose to tail.
@@ -131,11 +131,7 @@ pub fn Blame.follow(edit self, turn: Turn) -> List<Cause?> {
   }
 
   self = Blame { road: turn.road, turn: number, links: for_slow_cars(driven, cars) }
-  List.filled_by(racer_count, racer => if may_queue[racer] {
-    from_holder(racer, commuted, cars)?.cause
-  } else {
-    none
-  })
+  List.filled_by(racer_count, racer => from_holder(racer, commuted, cars)?.cause)
 }
 
 // Gives each car the cause of what it does in this turn, or else the one that it had.
@@ -172,15 +168,20 @@ fn act_of(racer: Racer, move: Move, before: Car, now: Car, kept: Link?) -> Act? 
   if is_dawdling and kept?.cause.author != racer { :dawdling } else { none }
 }
 
-// Even at the back of a queue, a brake is the racer's own doing if the car ahead didn't force a
-// harder one, and its lights stopped a commuter who had room to go on.
-fn answers_for_brake(racer: Racer, before: Car, cars: [Car]) -> Bool {
-  proved require racer < cars.size
+// Says whether a racer keeps the blame for its move, even if the car ahead holds it up. A cut-in is
+// its own unless that car is standing still, and a brake is if the lights stopped a commuter who
+// had room to go on.
+fn answers_for_move(racer: Racer, before: [Car], cars: [Car]) -> Bool {
+  proved require racer < cars.size == before.size
 
-  now = cars[racer]
-  if not now.is_braking or now.speed < before.speed + Move.brake.speed_change { return false }
+  if cars[racer].lane != before[racer].lane {
+    ahead = next_in_lane(racer, cars)
+    return before[ahead].speed > 0 or cars[ahead].speed > 0
+  }
+
+  if not cars[racer].is_braking { return false }
   for i in racer_count..cars.size {
-    is_stopped_short = cars[i].is_held and cars[i].speed == 0 and cars[i].gap_to(before) > 0
+    is_stopped_short = cars[i].is_held and cars[i].speed == 0 and cars[i].gap_to(before[racer]) > 0
     if is_stopped_short and next_in_lane(i, cars) == racer { return true }
   }
 

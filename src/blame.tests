@@ -13,6 +13,7 @@ data Step {
   ahead: Int,  // The next car in its lane.
   squares_to_ahead: Int,
   is_held_up: Bool,
+  is_queueing: Bool,  // It was held up, and doesn't answer for a move of its own.
   act: Cause?,
 }
 
@@ -43,11 +44,13 @@ fn steps(history: Timeline, turn: Size) -> List<Step> {
     move = history.turns[turn - 1].moves.get(i) else Move.faster
     behind = [1, 2, 3, 4, 5, 6, 7, 8].map(n => steered[lane][(was.square - n).floor_mod(60)])
     is_seen = behind.find_where(car => car >= 0) is some(gap) and gap > 0 and behind[gap] >= 4
-    is_own_brake = move == :brake and is_seen and now.speed == max(was.speed - 2, 0)
+    ahead = grid[lane][square % 60]
+    is_ahead_standing = before[ahead].speed == 0 and after[ahead].speed == 0
+    is_own_move = (move == :brake and is_seen) or (now.lane != was.lane and not is_ahead_standing)
 
     // A commuter that's moving always tries to speed up. A racer may not.
     is_blocked = if i < 4 { racers_view[lane][(now.square + 1) % 60] } else { was.speed > 0 }
-    is_held_up = now.speed < 3 and now.speed <= was.speed and is_blocked and not is_own_brake
+    is_held_up = now.speed < 3 and now.speed <= was.speed and is_blocked
     act: Act? = if move == :brake {
       :braking
     } else if now.lane != was.lane {
@@ -62,9 +65,10 @@ fn steps(history: Timeline, turn: Size) -> List<Step> {
       lane,
       square: now.square,
       speed: now.speed,
-      ahead: grid[lane][square % 60],
+      ahead,
       squares_to_ahead: square - now.square,
       is_held_up,
+      is_queueing: is_held_up and not is_own_move,
       act: act.map(kind => Cause { author: i, act: kind, turn, lane: now.lane }),
     }
   })
@@ -85,7 +89,7 @@ fn brought(race: Replay, turn: Int, car: Int) -> Cause? {
 // The cause that a car shows to the one behind it. A racer in a queue shows the queue's.
 fn shown(race: Replay, turn: Int, car: Int) -> Cause? {
   step = race[turn - 1][car]
-  if car < 4 and step.is_held_up and shown(race, turn, step.ahead) is some(cause) { return cause }
+  if car < 4 and step.is_queueing and shown(race, turn, step.ahead) is some(cause) { return cause }
   brought(race, turn, car)
 }
 
@@ -98,8 +102,12 @@ fn holder(race: Replay, turn: Int, car: Int) -> Cause? {
   shown(race, turn, step.ahead)
 }
 
+fn inherited(race: Replay, turn: Int, car: Int) -> Cause? {
+  if race[turn - 1][car].is_queueing { holder(race, turn, car) } else { none }
+}
+
 fn blamed(race: Replay, turn: Int, car: Int) -> Cause? {
-  holder(race, turn, car) else shown(race, turn, car)
+  inherited(race, turn, car) else shown(race, turn, car)
 }
 
 test "each stopped commuter is put down to the act that the model traces it to" (
@@ -136,7 +144,9 @@ test "a wave's catches are the times that one of its cars held up a racer" (seed
           }
 
           if is_counted[racer] {
-            is_counted[racer] = step.speed < 3 and blamed(race, turn, racer) == wave.cause
+            is_counted[racer] = step.speed < 3
+              and (holder(race, turn, racer) == wave.cause
+                or blamed(race, turn, racer) == wave.cause)
           }
         }
       }
@@ -149,7 +159,7 @@ test "a wave's catches are the times that one of its cars held up a racer" (seed
 // These two count the squares from an act to a car, by the route that `shown` and `blamed` take.
 fn shown_place(race: Replay, turn: Int, car: Int) -> Int {
   step = race[turn - 1][car]
-  if car < 4 and step.is_held_up and shown(race, turn, step.ahead) is not none {
+  if car < 4 and step.is_queueing and shown(race, turn, step.ahead) is not none {
     return shown_place(race, turn, step.ahead) - step.squares_to_ahead
   }
 
@@ -159,9 +169,9 @@ fn shown_place(race: Replay, turn: Int, car: Int) -> Int {
 
 fn blamed_place(race: Replay, turn: Int, car: Int) -> Int {
   step = race[turn - 1][car]
-  if car < 4 and step.ahead >= 4 and holder(race, turn, car) is not none {
+  if car < 4 and step.ahead >= 4 and inherited(race, turn, car) is not none {
     blamed_place(race, turn, step.ahead) - step.squares_to_ahead
-  } else if holder(race, turn, car) is not none {
+  } else if inherited(race, turn, car) is not none {
     shown_place(race, turn, step.ahead) - step.squares_to_ahead
   } else {
     shown_place(race, turn, car)

@@ -79,7 +79,10 @@ pub fn Tracer.follow(edit self, turn: Turn) {
     invariant has_stops(@waves, @blame, cars.size) and keeps_stops(old @waves, @waves)
 
     if holders[racer] is some(cause) { @note_catch(cause, racer, cars[racer].square) }
-    if @caught_in[racer] != @blame.cause_of(racer) { @caught_in[racer] = none }
+
+    // A wave can still be holding a racer who is blamed for a move of its own.
+    latest = @caught_in[racer]
+    if latest != holders[racer] and latest != @blame.cause_of(racer) { @caught_in[racer] = none }
   }
 }
 
