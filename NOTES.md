@@ -9,6 +9,12 @@
 - SPEC.md gives each wave one author, but a stop can have two. A racer who cuts in behind a standing
   car may stop a commuter a little sooner than that queue would have. The stop stays with the queue.
   Should it start a wave of the racer's own, as brake lights there do?
+- A racer who parks just ahead of a stopped commuter keeps that jam alive, and isn't named for it.
+  On seed 5, type `f` ten times, `l`, and then only `s`: you block the inner lane for the rest of
+  the race, and the chart gives that jam to Ada, who started it. Should it become the parker's once
+  that racer could have driven on?
+- A player who stops and then changes lane every turn usually blocks both lanes, and then nobody
+  finishes until the player quits or drives on. Should there be a limit on turns, or on weaving?
 
 ## Rules that must always hold
 1. No two cars are ever on the same square, and no car passes through another.
@@ -24,11 +30,12 @@
   use room that a commuter has just left, but not room that another racer is leaving.
 - A car that's short of room goes as far as it can, and that's its new speed.
 - Commuters never change lane, and gain 1 speed a turn. A stopped one waits for two turns with room
-  ahead, and brake lights make it begin that wait again.
+  ahead, and begins that wait again if it sees brake lights or loses its room.
 - A blocked lane change uses the turn, and holds the speed.
 - If several racers finish on one turn, the farthest wins. Racers who are level share the win.
 - A line with any slip in it makes no move. Moves that are left over at the finish are dropped.
-- The end of the input counts as `quit`. Both print the closing chart, and exit with 0.
+- The end of the input counts as `quit`. Both print the closing chart, and exit with 0. Input that
+  can't be read ends the game with an error, no chart and exit code 1.
 - `look` doesn't see the rivals' moves. It guesses that a racer speeds up, or pulls out if it's
   hemmed in and the other lane is more open.
 - `look` draws 5 turns, or the whole plan if that's longer, and then lists 20 more turns' waves.
