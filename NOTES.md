@@ -1,20 +1,7 @@
 # Notes
 
 ## Open questions
-- SPEC.md doesn't say how the racers start. In trial races from a common grid, the front car won
-  most of the time, because its waves hit the chasers at once. So this is a pursuit race: the racers
-  start a quarter of a lap apart, and each counts laps from its own square.
-- "None enters or leaves the road" leaves no place for a racer who has finished. So the race ends
-  for everybody on the turn that the first racer finishes.
-- SPEC.md gives each wave one author, but a stop can have two. A racer who cuts in behind a standing
-  car may stop a commuter a little sooner than that queue would have. The stop stays with the queue.
-  Should it start a wave of the racer's own, as brake lights there do?
-- A racer who parks just ahead of a stopped commuter keeps that jam alive, and isn't named for it.
-  On seed 5, type `f` ten times, `l`, and then only `s`: you block the inner lane for the rest of
-  the race, and the chart gives that jam to Ada, who started it. Should it become the parker's once
-  that racer could have driven on?
-- A player who stops and then changes lane every turn usually blocks both lanes, and then nobody
-  finishes until the player quits or drives on. Should there be a limit on turns, or on weaving?
+None.
 
 ## Rules that must always hold
 1. No two cars are ever on the same square, and no car passes through another.
@@ -22,8 +9,12 @@
 3. Commuters treat every racer alike.
 4. If the drivers make the choices that a forecast assumed, it comes true square for square.
 5. Every jam is traced to the racer who started it. Traffic that nobody disturbs never jams.
-6. The first racer to finish the laps wins, and nobody drives on after that.
+6. The first racer to finish the laps wins, and nobody drives on unless that turn is taken back.
 7. Rivals don't see your move before they choose theirs.
+8. After going back, the game goes on exactly as if only the moves that stand had been played:
+   roads, rivals, forecasts, waves and costs. Only the count of turns taken back differs.
+9. Every square that a racer loses is charged exactly once.
+10. A wave that caught a racer has cost that racer at least one square.
 
 ## Other rules that a player would notice
 - In a turn, the racers steer, then the commuters drive, and then the racers drive. So a racer can
@@ -32,10 +23,11 @@
 - Commuters never change lane, and gain 1 speed a turn. A stopped one waits for two turns with room
   ahead, and begins that wait again if it sees brake lights or loses its room.
 - A blocked lane change uses the turn, and holds the speed.
-- If several racers finish on one turn, the farthest wins. Racers who are level share the win.
+- The race ends for everybody on the turn that the first racer finishes. If several finish on that
+  turn, the farthest wins. Racers who are level share the win.
 - A line with any slip in it makes no move. Moves that are left over at the finish are dropped.
-- The end of the input counts as `quit`. Both print the closing chart, and exit with 0. Input that
-  can't be read ends the game with an error, no chart and exit code 1.
+- During a race, the end of the input counts as `quit`. Both print the closing chart, and exit with
+  0. Input that can't be read ends the game with an error, no further chart and exit code 1.
 - `look` doesn't see the rivals' moves. It guesses that a racer speeds up, or pulls out if it's
   hemmed in and the other lane is more open.
 - `look` draws 5 turns, or the whole plan if that's longer, and then lists 20 more turns' waves.
@@ -53,3 +45,23 @@
   while that wave isn't holding it.
 - "Squares back" is how far behind its first stop a wave has stopped a commuter. An author who
   crawls on below 3 and stops more of them farther ahead adds to the wave, but not to that figure.
+- A racer who drives fewer than 3 squares in a turn loses the difference. Those squares are charged
+  to one move, by the first rule that fits:
+  1. If the car ahead leaves the racer no room to go faster, and is itself put down to a move, that
+     move is charged, as for a catch.
+  2. A `faster` is charged as the turn before was. So is a move into the other lane, straight after
+     being held below 3. A blocked lane change isn't one, and counts as `hold`.
+  3. Otherwise it's the racer's own move that its slowness is put down to.
+- Once anybody has lost a square, every chart ends with the costs, even if there are no waves. Each
+  wave that cost anything has a row, by number. Then each author has one row for all its moves that
+  cost something but started no wave, in the order You, Ada, Bo, Cy. The totals come last. When a
+  move becomes a wave, its earlier costs go to that wave's row.
+- A number after `back` or `back to` is digits alone, of any length. One that would take back no
+  turn, or more than were played, is refused with the count of turns played. Anything else after
+  `back` is a slip. Neither changes anything.
+- Going back answers at once, even late in a race of 100 laps.
+- Each finish prints its own chart and result. Then a line whose first word is `back` reopens the
+  race, or is refused and asks again. Any other line, even an empty one, or the end of the input,
+  exits with 0 and prints nothing more. `--watch` reads nothing, and doesn't ask.
+- `Turns taken back` counts all of them since the program started, and is left out at 0.
+  `Your moves` is printed under `--watch` too, and is left out if no move stands.
