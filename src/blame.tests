@@ -1,7 +1,8 @@
 // Compares the tracer with a plain model. The tracer hands causes forward, from turn to turn. The
 // model starts at a stopped car and works back through the race, and reads only the moves and each
 // car's lane, square and speed.
-import ./helpers { random_races }
+import ./costs { Charge }
+import ./helpers { charges_of, random_races }
 import ./timeline { Timeline }
 import ./waves { Catch, Spot }
 
@@ -193,5 +194,39 @@ test "a wave's reach is how far behind its first stop it has stopped a commuter"
 
       expect wave.reach() == places.map(place => places[0] - place).max()
     }
+  }
+}
+
+// The move that a slow racer's loss in this turn is charged to, by the first rule that fits.
+fn charged(race: Replay, history: Timeline, turn: Int, racer: Int) -> Cause? {
+  if holder(race, turn, racer) is some(cause) { return cause }
+
+  if turn > 1 {
+    (was, now) = (race[turn - 2][racer], race[turn - 1][racer])
+    if history.turns[turn - 1].moves[racer] == :faster
+        or (now.lane != was.lane and was.is_held_up) {
+      expect was.speed < 3
+      return charged(race, history, turn - 1, racer)
+    }
+  }
+
+  own = blamed(race, turn, racer)
+  expect own?.author == racer
+  own
+}
+
+test "each lost square is charged to the move that the model traces it to" (seed: u32, calm: u8) {
+  for (history, _) in random_races(seed, calm) {
+    race = replay(history)
+    var expected = List<Charge>()
+    for i, turn in race {
+      for racer, step in turn[..4] {
+        if step.speed >= 3 { continue }
+        cause = charged(race, history, i + 1, racer) else panic("one of the rules fits")
+        expected.push(Charge { racer, cause, squares: 3 - step.speed })
+      }
+    }
+
+    expect charges_of(history) == expected
   }
 }

@@ -1,6 +1,7 @@
 // Small roads and long races for the tests.
 import random
 import ./car { Car, Lane, Speed, Square }
+import ./costs { Charge }
 import ./road { Move, Moves, Road }
 import ./start { starting_road }
 import ./timeline { Timeline }
@@ -28,6 +29,13 @@ pub fn traced(start: Road, turns: [Moves], more: Size = 0) -> (Timeline, List<Wa
   }
 
   (history, tracer.waves)
+}
+
+// Returns the charges for a race that has been played.
+pub fn charges_of(history: Timeline) -> List<Charge> {
+  var tracer = Tracer(history.start)
+  for turn in history.turns { tracer.follow(turn) }
+  tracer.ledger.charges
 }
 
 // Draws a long run of moves. The higher `calm` is, the more of them just speed up. For half of

@@ -1,6 +1,7 @@
 // Keeps the record of the waves. A cause becomes a wave once it has brought a commuter to a stop.
 import ./blame { Blame, Cause, Link, max_drift, max_turns }
 import ./car { Square }
+import ./costs { Ledger }
 import ./road { Racer, Road, racer_count }
 import ./timeline { Turn }
 
@@ -48,6 +49,7 @@ spec fn keeps_stops(earlier: [Wave], waves: [Wave]) -> Bool {
 pub type Tracer {
   pub readonly waves: List<Wave> = [],  // In order of their first stops.
   pub readonly blame: Blame,
+  pub readonly ledger: Ledger = Ledger(),
 
   // The wave that each racer is in, so that a catch is counted only once.
   caught_in: [Cause?; racer_count] = [none; racer_count],
@@ -67,7 +69,10 @@ pub fn Tracer.follow(edit self, turn: Turn) {
   // Every commuter that's standing still is noted, and no earlier stop is lost.
   claim has_stops(@waves, @blame, turn.road.cars.size) and keeps_stops(old @waves, @waves)
 
+  before = @blame.road
   holders = @blame.follow(turn)
+  @ledger.follow(before, turn.moves, @blame, holders)
+
   cars = turn.road.cars
   for i in racer_count..cars.size {
     invariant has_stops(@waves, @blame, i) and keeps_stops(old @waves, @waves)
