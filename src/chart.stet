@@ -1,6 +1,7 @@
 // Tells the story of the waves: as news after each turn, and as the closing chart.
-import ./blame { Act }
+import ./blame { Act, Cause }
 import ./car { Lane, ring_size }
+import ./costs { Charge }
 import ./driver { driver_of, player }
 import ./road { Racer, racer_count }
 import ./waves { Spot, Wave, fit_in }
@@ -104,7 +105,7 @@ fn table_lines(waves: [Wave]) -> List<Text> {
   for i, wave in waves {
     cells: List<Text> = [
       "{i + 1}".pad_start(5),
-      "{driver_of(wave.cause.author).title} {verb(wave.cause.act)}".pad_end(11),
+      beginning(wave).pad_end(11),
       "{wave.cause.turn}".pad_start(7),
       wave.cause.lane.name,
       "{wave.last_turn() - wave.first_turn() + 1}".pad_start(5),
@@ -118,6 +119,10 @@ fn table_lines(waves: [Wave]) -> List<Text> {
   lines
 }
 
+fn beginning(wave: Wave) -> Text {
+  "{driver_of(wave.cause.author).title} {verb(wave.cause.act)}"
+}
+
 // Lists who a wave caught, as in "You x2, Bo".
 fn victims(wave: Wave) -> Text {
   var names = List<Text>()
@@ -129,4 +134,50 @@ fn victims(wave: Wave) -> Text {
   }
 
   names.join(", ")
+}
+
+// Follows the chart with the table of costs, once anybody has lost a square.
+pub fn cost_lines(waves: [Wave], charges: [Charge]) -> List<Text> {
+  if charges.is_empty() { return [] }
+
+  titles = List.filled_by(racer_count, racer => "{driver_of(racer).title}")
+  var lines: List<Text> = [
+    "",
+    "Squares lost below speed 3:",
+    cost_line("wave", "began when", titles),
+  ]
+  rows = cost_rows(waves, charges)
+  for i, row in rows {
+    if row.all(squares => squares == 0) { continue }
+    cells = row.map(squares => "{squares}")
+    lines.push(
+      if i < waves.size {
+        cost_line("{i + 1}", beginning(waves[i]), cells)
+      } else {
+        cost_line("", "{titles[i - waves.size]}, no wave", cells)
+      }
+    )
+  }
+
+  totals = List.filled_by(racer_count, racer => "{rows.sum(row => row[racer])}")
+  lines + [cost_line("", "in all", totals)]
+}
+
+// Adds up what each racer lost. There's a row for each wave, and then one for each author's moves
+// that aren't waves yet.
+fn cost_rows(waves: [Wave], charges: [Charge]) -> List<[Int; racer_count]> {
+  var wave_rows = Map<Cause, Size>()
+  for i, wave in waves { wave_rows[wave.cause] = i }
+
+  var rows = List.filled(waves.size + racer_count, [0; racer_count])
+  for charge in charges {
+    row = wave_rows.get(charge.cause) else (waves.size + charge.cause.author)
+    rows[row][charge.racer] += charge.squares
+  }
+
+  rows
+}
+
+fn cost_line(number: Str, label: Str, cells: [Text]) -> Text {
+  "{number.pad_start(5)}  {label.pad_end(12)}{cells.map(cell => "  {cell.pad_start(5)}").join("")}"
 }

@@ -1,5 +1,4 @@
-import ./blame { Cause }
-import ./helpers { random_turns, traced }
+import ./helpers { charges_of, random_races, random_turns, traced }
 import ./start { starting_road }
 import ./waves { Catch }
 
@@ -106,5 +105,65 @@ test "the chart of a race has each wave in its own lane, letter and number" (see
   for i, row in lines.last_items(waves.size) {
     cause = waves[i].cause
     expect row.trim().starts_with("{i + 1}  {["You", "Ada", "Bo", "Cy"][cause.author]} ")
+  }
+}
+
+fn charge(racer: Racer, author: Racer, turn: Size, squares: Int) -> Charge {
+  Charge { racer, cause: Cause { author, act: :braking, turn, lane: :outer }, squares }
+}
+
+expect cost_lines(two_waves(), []) == []
+
+test "the costs list the waves that cost anything, and then each author's other moves" {
+  charges = [charge(3, 3, 1, 2), charge(2, 0, 1, 3), charge(0, 0, 5, 1), charge(1, 3, 6, 1)]
+  expect cost_lines(two_waves(), charges) == [
+    "",
+    "Squares lost below speed 3:",
+    " wave  began when      You    Ada     Bo     Cy",
+    "    1  You braked        0      0      3      0",
+    "       You, no wave      1      0      0      0",
+    "       Cy, no wave       0      1      0      2",
+    "       in all            1      1      3      2",
+  ]
+}
+
+test "a cost that outgrows its column stays apart from the next" {
+  charges = List.filled(34_000, charge(1, 0, 1, 3))
+  expect cost_lines([], charges).last() == "       in all            0  102000      0      0"
+}
+
+test "the costs of a race are in the right rows, and add up to the squares lost" (
+  seed: u32,
+  calm: u8,
+) {
+  for (history, waves) in random_races(seed, calm) {
+    charges = charges_of(history)
+    var groups = List<(Text, List<Charge>)>()
+    for i, wave in waves {
+      label = "{i + 1} {["You", "Ada", "Bo", "Cy"][wave.cause.author]} {verb(wave.cause.act)}"
+      groups.push((label, charges.filter(each => each.cause == wave.cause)))
+    }
+
+    waveless = charges.filter(each => waves.all(wave => wave.cause != each.cause))
+    for author, name in ["You", "Ada", "Bo", "Cy"] {
+      groups.push(("{name}, no wave", waveless.filter(each => each.cause.author == author)))
+    }
+
+    var expected = List<Text>()
+    for (label, group) in groups {
+      cells = [0, 1, 2, 3].map(
+        racer => "{group.filter(each => each.racer == racer).sum(each => each.squares)}"
+      )
+      if not group.is_empty() { expected.push("{label} {cells.join(" ")}") }
+    }
+
+    lost =
+      [0, 1, 2, 3].map(racer => history.turns.sum(turn => max(3 - turn.road.cars[racer].speed, 0)))
+    lines = cost_lines(waves, charges).map(line => line.words().list().join(" "))
+    if lost.sum() == 0 {
+      expect lines == []
+    } else {
+      expect lines[3..] == expected + ["in all {lost.map(squares => "{squares}").join(" ")}"]
+    }
   }
 }

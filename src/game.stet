@@ -1,5 +1,5 @@
 // The conversation with the player: a line comes in, and lines go out.
-import ./chart { chart_lines, news_lines }
+import ./chart { chart_lines, cost_lines, news_lines }
 import ./command { parse_command }
 import ./driver { choose, player, with_rivals }
 import ./forecast { assumed_moves }
@@ -68,7 +68,11 @@ pub fn Game.watch_turn(edit self) -> List<Text> { @drive([choose(@race, player)]
 
 pub fn Game.closing(self) -> List<Text> { @chart() + [""] + view.result_lines(@race) }
 
-fn Game.chart(self) -> List<Text> { [""] + chart_lines(@tracer.waves, @race.turn()) }
+fn Game.chart(self) -> List<Text> {
+  [""]
+    + chart_lines(@tracer.waves, @race.turn())
+    + cost_lines(@tracer.waves, @tracer.ledger.charges)
+}
 
 // Moves that are left over at the finish aren't made.
 fn Game.drive(edit self, moves: [Move]) -> List<Text> {

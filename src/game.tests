@@ -1,5 +1,5 @@
 import ./forecast { forecast }
-import ./helpers { random_turns, traced }
+import ./helpers { charges_of, random_turns, traced }
 
 type Letter = f | h | l | s | b
 
@@ -145,12 +145,16 @@ test "the prompt says how far each move takes the player, if the rivals do as gu
   expect game.prompt()[1] == "Your speed is {own.speed}. Next: {outcomes.join(", ")}?"
 }
 
-test "the closing chart has all the waves of the race that was driven" (seed: u32, calm: u8) {
+test "the closing chart has all the waves and costs of the race that was driven" (
+  seed: u32,
+  calm: u8,
+) {
   var game = Game(seed, 9)
   turns = random_turns(seed, calm)
   for moves in turns { game.play(moves) }
-  (_, waves) = traced(starting_road(seed), turns)
-  expect game.closing() == [""] + chart_lines(waves, 80) + [""] + view.result_lines(game.race)
+  (history, waves) = traced(starting_road(seed), turns)
+  chart = chart_lines(waves, 80) + cost_lines(waves, charges_of(history))
+  expect game.closing() == [""] + chart + [""] + view.result_lines(game.race)
 }
 
 test "when the computer drives for you, it steers your car" {

@@ -51,6 +51,15 @@ test "the player's wave is in the news, the chart and the closing chart" with sc
   })
 }
 
+test "a move's earlier costs go to its wave's row once it has one" with scenarios {
+  with_game(() => {
+    output = run_command("--seed 7", input: "sss\nchart\nss\n").stdout
+    expect output.contains("Nobody has started a wave.\n\nSquares lost below speed 3:\n")
+    expect output.count("You, no wave") == 1 and output.contains("You, no wave      6      0")
+    expect output.contains("\n    3  You dawdled      12      0      0      2\n")
+  })
+}
+
 test "a race is as many laps as were asked for, or else three" with scenarios {
   with_game(() => {
     (option, laps) = each(("", 3), ("--laps 1", 1), ("--laps 4", 4))
