@@ -63,8 +63,22 @@ test "a move's earlier costs go to its wave's row once it has one" with scenario
 test "a race is as many laps as were asked for, or else three" with scenarios {
   with_game(() => {
     (option, laps) = each(("", 3), ("--laps 1", 1), ("--laps 4", 4))
-    totals = run_command("--watch --seed 1 {option}").stdout.lines().last() else ""
+    totals = run_command("--watch --seed 1 {option}").stdout.lines().last_items(2)[0]
     leader = totals.cut(',').0.cut_last(' ').1?.to_int() else 0
     expect 60 * laps <= leader < 60 * laps + 5
   })
+}
+
+test "typing a watched race's moves gives the same race" with scenarios {
+  with_game(() => {
+    options = "--seed {each(1, 2, 3)} --laps 2"
+    watched = run_command("{options} --watch").stdout.lines()
+    letters = watched.last()?.strip_prefix("Your moves: ") else panic("the result ends with them")
+    typed = run_command(options, input: letters).stdout.lines()
+    expect typed.filter(line => not is_prompt(line)) == watched
+  })
+}
+
+fn is_prompt(line: Str) -> Bool {
+  line.starts_with("Lap ") or line.starts_with("Your speed is ")
 }

@@ -69,5 +69,8 @@ pub fn result_lines(race: Race) -> List<Text> {
     else => "{names} tie for the win in {turns}!"
   }
 
-  [verdict, "Squares driven: {standings(race)}"]
+  var lines: List<Text> = [verdict, "Squares driven: {standings(race)}"]
+  letters = race.history.turns.map(turn => turn.moves[player].name.first_bytes(1))
+  if not letters.is_empty() { lines.push("Your moves: {letters.join("")}") }
+  lines
 }

@@ -43,10 +43,20 @@ fn steady_result(speeds: [Int; 4]) -> List<Text> {
 }
 
 test "the result names every winner, and lists the racers in order" {
-  expect steady_result([3, 4, 4, 5])
-    == ["Cy wins in 12 turns!", "Squares driven: Cy 60, Ada 48, Bo 48, You 36"]
+  expect steady_result([3, 4, 4, 5]) == [
+    "Cy wins in 12 turns!",
+    "Squares driven: Cy 60, Ada 48, Bo 48, You 36",
+    "Your moves: hhhhhhhhhhhh",
+  ]
   expect steady_result([5, 4, 4, 4])[0] == "You win in 12 turns!"
   expect steady_result([5, 5, 4, 4])[0] == "You and Ada tie for the win in 12 turns!"
+}
+
+test "the result gives the player's moves, once there are any" {
+  var race = Race(starting_road(1), 3)
+  expect result_lines(race).size == 2
+  for move in Move.all { race.play(solo(move)) }
+  expect result_lines(race)[2..] == ["Your moves: fhlsb"]
 }
 
 test "the lap is the player's own" {
