@@ -1,7 +1,14 @@
 // Reads what the player typed.
 import ./road { Move }
 
-pub type Command = drive(List<Move>) | look(List<Move>) | chart | help | quit
+pub type Command =
+  | drive(List<Move>)
+  | look(List<Move>)
+  | back(turns: Size)
+  | back_to(turn: Size)
+  | chart
+  | help
+  | quit
 
 // Returns none if any part of the line isn't understood, so that a slip never costs a turn.
 pub fn parse_command(line: Str) -> Command? {
@@ -10,12 +17,19 @@ pub fn parse_command(line: Str) -> Command? {
   match words {
     [] => :drive([:faster])
     ["look", ..] => :look(try parse_moves(words[1..]))
+    ["back"] => :back(1)
+    ["back", turns] => :back(try parse_number(turns))
+    ["back", "to", turn] => :back_to(try parse_number(turn))
     ["chart"] => :chart
     ["help"] | ["?"] => :help
     ["quit"] | ["q"] => :quit
     else => :drive(try parse_moves(words))
   }
 }
+
+// A number may have any length. One that's too large for a Size is read as the largest, which is
+// also more turns than any race has.
+fn parse_number(word: Str) -> Size? { word.bytes.parse_size_clamped() }
 
 // Each word is a move's name, or a run of moves' first letters.
 fn parse_moves(words: [Str]) -> List<Move>? {

@@ -1,4 +1,5 @@
 // The conversation with the player: a line comes in, and lines go out.
+import big { Nat }
 import ./chart { chart_lines, cost_lines, news_lines }
 import ./command { parse_command }
 import ./driver { choose, player, with_rivals }
@@ -28,12 +29,21 @@ const help: Str = """
     fflf        make several moves in a row
     look bff    forecast the traffic after those moves, without making them
     chart       trace the waves so far
+    back 3      take back that many turns, or one if there's no number
+    back to 12  go back to the start of that turn
     help, quit
 
   The prompt says how many squares each move would probably take you.
   """
 
-pub type Game { race: Race, tracer: Tracer, has_quit: Bool = false }
+pub type Game {
+  race: Race,
+  tracer: Tracer,
+  turns_taken_back: Nat = Nat.zero(),  // Nothing limits this, so an Int could overflow.
+  has_quit: Bool = false,
+}
+  claim @race.history.start.is_flowing()
+
   // The tracer has followed the race to its latest turn.
   claim @tracer.blame.road == @race.road() and @tracer.blame.turn == @race.turn()
 
@@ -54,6 +64,8 @@ pub fn Game.respond(edit self, line: Str) -> List<Text> {
   match command {
     :drive(moves) => @drive(moves)
     :look(plan) => @look(plan)
+    :back(turns) => @go_back(@race.turn() - turns)
+    :back_to(turn) => @go_back(turn - 1)
     :chart => @chart()
     :help => help_lines()
     :quit => {
@@ -66,7 +78,9 @@ pub fn Game.respond(edit self, line: Str) -> List<Text> {
 // Lets the computer make the player's next move.
 pub fn Game.watch_turn(edit self) -> List<Text> { @drive([choose(@race, player)]) }
 
-pub fn Game.closing(self) -> List<Text> { @chart() + [""] + view.result_lines(@race) }
+pub fn Game.closing(self) -> List<Text> {
+  @chart() + [""] + view.result_lines(@race, @turns_taken_back)
+}
 
 fn Game.chart(self) -> List<Text> {
   [""]
@@ -84,6 +98,17 @@ fn Game.drive(edit self, moves: [Move]) -> List<Text> {
   }
 
   lines
+}
+
+// Keeps only this many turns. They're traced afresh, so the others leave no mark on waves or costs.
+fn Game.go_back(edit self, kept: Int) -> List<Text> {
+  played = @race.turn()
+  if kept < 0 or kept >= played { return ["Can't go back there. Turns played: {played}."] }
+
+  @race.rewind(kept)
+  @tracer = Tracer.of(@race.history)
+  @turns_taken_back = @turns_taken_back.add(Nat.from_u64(u64(played - kept)))
+  ["", "Back to the start of turn {kept + 1}."] + view.road_lines(@race.road())
 }
 
 // Plays on in a copy of the game, so that a forecast can differ from the race only by its moves.

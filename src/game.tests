@@ -165,3 +165,59 @@ test "when the computer drives for you, it steers your car" {
     expect game.race.history.turns.last()?.moves[player] == expected
   }
 }
+
+type SmallNumber = Int where 0 <= it <= 12
+type Try = drive(FewMoves) | back(SmallNumber) | back_to(SmallNumber)
+type Tries = List<Try> where it.size <= 6
+
+test "after going back, the game is the one in which only the moves that stand were played" (
+  seed: u32,
+  opening: [Letter; 12],
+  tries: Tries,
+) {
+  // One lap takes about 15 turns, so many of these races finish and are reopened.
+  var game = Game(seed, 1), standing = word(opening), taken_back = 0
+  _ = game.respond(standing)
+  for step in tries {
+    (line, kept) = match step {
+      :drive(moves) => {
+        shown = game.drive(moves).count(line => line.starts_with("Turn "))
+        for move in moves[..shown] { standing.push(move.name[0]) }
+        continue
+      }
+      :back(turns) => ("back {turns}", standing.size - turns)
+      :back_to(turn) => ("back to {turn}", turn - 1)
+    }
+
+    before = copy game
+    reply = game.respond(line)
+    if kept < 0 or kept >= standing.size {
+      expect reply == ["Can't go back there. Turns played: {standing.size}."] and game == before
+      continue
+    }
+
+    taken_back += standing.size - kept
+    standing.truncate(kept)
+    var fresh = Game(seed, 1)
+    if kept > 0 { _ = fresh.respond(standing) }
+    expect reply == ["", "Back to the start of turn {kept + 1}."] + fresh.opening().last_items(2)
+    expect game == Game { ..fresh, turns_taken_back: Nat.from_u64(u64(taken_back)) }
+  }
+}
+
+test "going back to any turn of a wild race and playing it again changes only the count" (
+  seed: u32,
+  calm: u8,
+  point: u8,
+) {
+  var game = Game(seed, 9)
+  turns = random_turns(seed, calm)
+  for moves in turns { game.play(moves) }
+  first = game.closing()
+
+  kept = point % 80
+  _ = game.respond("back to {kept + 1}")
+  for moves in turns[kept..] { game.play(moves) }
+  expect game.closing()
+    == first[..first.size - 1] + ["Turns taken back: {80 - kept}"] + first.last_items(1)
+}

@@ -32,11 +32,7 @@ pub fn traced(start: Road, turns: [Moves], more: Size = 0) -> (Timeline, List<Wa
 }
 
 // Returns the charges for a race that has been played.
-pub fn charges_of(history: Timeline) -> List<Charge> {
-  var tracer = Tracer(history.start)
-  for turn in history.turns { tracer.follow(turn) }
-  tracer.ledger.charges
-}
+pub fn charges_of(history: Timeline) -> List<Charge> { Tracer.of(history).ledger.charges }
 
 // Draws a long run of moves. The higher `calm` is, the more of them just speed up. For half of
 // its values one racer crawls instead: it stops, moves off at 1 or 2, and keeps that up a while.

@@ -48,6 +48,22 @@ pub fn Race.play(edit self, moves: Moves) {
   for racer in 0..racer_count { @distances[racer] += @history.now().cars[racer].speed }
 }
 
+// Takes back all but this many turns. A race that was over is then open again.
+pub fn Race.rewind(edit self, kept: Size) {
+  proved require kept < @turn()
+  claim @laps == old @laps and @history.start == old @history.start
+  claim @history.turns == (old @history.turns)[..kept] and not @is_over()
+
+  while @turn() > kept { @take_back() }
+}
+
+fn Race.take_back(edit self) {
+  proved require @turn() > 0
+
+  for racer in 0..racer_count { @distances[racer] -= @history.now().cars[racer].speed }
+  @history.take_back()
+}
+
 // Racers who are level share a place. The leader's place is 1.
 pub fn Race.place(self, racer: Racer) -> Int {
   1 + @distances.count(distance => distance > @distances[racer])

@@ -27,6 +27,13 @@ pub fn Timeline.play(edit self, moves: Moves) {
   @turns.push(Turn { moves, road: @now().after(moves) })
 }
 
+pub fn Timeline.take_back(edit self) {
+  proved require @turns.size > 0
+  claim @start == old @start and @turns == (old @turns)[..old @turns.size - 1]
+
+  @turns.truncate(@turns.size - 1)
+}
+
 // Counts the squares that a racer has driven since the start.
 pub fn Timeline.distance(self, racer: Racer) -> Int {
   @turns.sum(turn => turn.road.cars[racer].speed)

@@ -1,4 +1,5 @@
 // Draws the road and the standings, as lines of text.
+import big { Nat }
 import ./car { Car, Lane, cruising_speed, ring_size }
 import ./driver { driver_of, player }
 import ./forecast { forecast }
@@ -59,7 +60,7 @@ pub fn prompt_lines(race: Race) -> List<Text> {
   ]
 }
 
-pub fn result_lines(race: Race) -> List<Text> {
+pub fn result_lines(race: Race, turns_taken_back: Nat = Nat.zero()) -> List<Text> {
   winners = racers.filter(racer => race.has_won(racer))
   names = winners.map(racer => driver_of(racer).title).join(" and ")
   turns = race.turn().with_noun("turn", "turns")
@@ -70,6 +71,7 @@ pub fn result_lines(race: Race) -> List<Text> {
   }
 
   var lines: List<Text> = [verdict, "Squares driven: {standings(race)}"]
+  if not turns_taken_back.is_zero() { lines.push("Turns taken back: {turns_taken_back}") }
   letters = race.history.turns.map(turn => turn.moves[player].name.first_bytes(1))
   if not letters.is_empty() { lines.push("Your moves: {letters.join("")}") }
   lines

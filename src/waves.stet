@@ -3,7 +3,7 @@ import ./blame { Blame, Cause, Link, max_drift, max_turns }
 import ./car { Square }
 import ./costs { Ledger }
 import ./road { Racer, Road, racer_count }
-import ./timeline { Turn }
+import ./timeline { Timeline, Turn }
 
 pub data Spot { turn: Size, square: Square }
 pub data Catch { racer: Racer, spot: Spot }
@@ -60,6 +60,16 @@ pub fn Tracer.new(start: Road) -> Tracer {
   proved require start.is_flowing()
 
   Tracer { blame: Blame(start) }
+}
+
+// Traces a race from its start. That's quick even for a long one, since no driver has to choose.
+pub fn Tracer.of(history: Timeline) -> Tracer {
+  proved require history.start.is_flowing()
+  claim result.blame.road == history.now() and result.blame.turn == history.turns.size
+
+  var tracer = Tracer(history.start)
+  for turn in history.turns { tracer.follow(turn) }
+  tracer
 }
 
 pub fn Tracer.follow(edit self, turn: Turn) {
