@@ -27,6 +27,9 @@ pub fn parse_command(line: Str) -> Command? {
   }
 }
 
+// Says whether the first word is `back`, even if the rest is a slip.
+pub fn begins_with_back(line: Str) -> Bool { line.lower_ascii().words().first() == "back" }
+
 // A number may have any length. One that's too large for a Size is read as the largest, which is
 // also more turns than any race has.
 fn parse_number(word: Str) -> Size? { word.bytes.parse_size_clamped() }

@@ -52,7 +52,8 @@ pub fn Game.new(seed: u32, laps: Laps) -> Game {
   Game { race: Race(start, laps), tracer: Tracer(start) }
 }
 
-pub fn Game.is_over(self) -> Bool { @has_quit or @race.is_over() }
+pub fn Game.has_finished(self) -> Bool { @race.is_over() }
+pub fn Game.is_over(self) -> Bool { @has_quit or @has_finished() }
 
 pub fn Game.opening(self) -> List<Text> { help_lines() + [""] + view.road_lines(@race.road()) }
 

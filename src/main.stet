@@ -3,6 +3,7 @@ must not panic
 
 import cli
 import io
+import ./command { begins_with_back }
 import ./game { Game }
 import ./race { Laps }
 
@@ -19,14 +20,36 @@ fn print(lines: [Text]) {
   for line in lines { Console.print(line) }
 }
 
-// The end of the input counts as quitting.
+// Goes on until the player quits a race, or leaves after a finish.
 fn play(edit game: Game) {
   var input = io.stdin()
+  loop {
+    play_race(edit game, edit input)
+    print(game.closing())
+    if not game.has_finished() or not offer_retry(edit game, edit input) { return }
+  }
+}
+
+// The end of the input counts as quitting.
+fn play_race(edit game: Game, edit input: io.Reader) {
   while not game.is_over() {
     print(game.prompt())
     line = input.read_line() else return
     print(game.respond(line.utf8_lossy()))
   }
+}
+
+// Returns true once the player has reopened the race, or false if they leave.
+fn offer_retry(edit game: Game, edit input: io.Reader) -> Bool {
+  while game.has_finished() {
+    Console.print("Type back to try again. Any other line leaves.")
+    bytes = input.read_line() else return false
+    line = bytes.utf8_lossy()
+    if not begins_with_back(line) { return false }
+    print(game.respond(line))
+  }
+
+  true
 }
 
 fn main() -> u8 {
@@ -38,10 +61,10 @@ fn main() -> u8 {
 
   if options.watch {
     while not game.is_over() { print(game.watch_turn()) }
+    print(game.closing())
   } else {
     play(edit game) catch e { return io.report(1, "jam: {e}") }
   }
 
-  print(game.closing())
   0
 }

@@ -1,6 +1,8 @@
 // These tests run the real main on a simulated machine.
 import server/scenarios { run_command }
 
+const offer: Str = "Type back to try again. Any other line leaves."
+
 fn with_game(scene: fn()) { scenarios.run(main, autostart: false, scene) }
 
 test "a seed repeats a race, and a race without one says which it drew" with scenarios {
@@ -80,5 +82,44 @@ test "typing a watched race's moves gives the same race" with scenarios {
 }
 
 fn is_prompt(line: Str) -> Bool {
-  line.starts_with("Lap ") or line.starts_with("Your speed is ")
+  line.starts_with("Lap ") or line.starts_with("Your speed is ") or line == offer
+}
+
+// Wins a race in 15 turns, and then types these lines. Returns what's printed after the first
+// offer.
+fn after_finish(input: Str) -> Text {
+  played = run_command("--seed 13 --laps 1", input: "ffslhhbffhlflff\n{input}")
+  (result, some(rest)) = played.stdout.cut_text("{offer}\n") else panic("there's an offer")
+  expect played.exit_code == 0 and played.stderr == ""
+  expect result.ends_with("\nYour moves: ffslhhbffhlflff\n")
+  rest
+}
+
+test "after the finish, any line that doesn't begin with back leaves in silence" with scenarios {
+  with_game(() => {
+    expect after_finish("") == ""
+    for line in ["", "f", "b", "quit", "chart", "help", "look", "backs", "back3", "go back"] {
+      expect after_finish("{line}\nback\n") == ""
+    }
+  })
+}
+
+test "after the finish, a back that's refused asks again" with scenarios {
+  with_game(() => {
+    expect after_finish("back 16\n BACK\tsoon\nf\nback\n").lines() == [
+      "Can't go back there. Turns played: 15.",
+      offer,
+      "That isn't a move or a command. Try f, h, l, s, b or help.",
+      offer,
+    ]
+  })
+}
+
+test "each finish prints its own chart, and so does leaving a reopened race" with scenarios {
+  with_game(() => {
+    output = after_finish("back\nf\nBack to 15\nf\nback 2\n{each("", "quit\nback\n")}")
+    expect output.count("You win in 15 turns!") == 2 and output.count(offer) == 2
+    expect output.count("Squares lost below speed 3:") == 3
+    expect output.ends_with("\nTurns taken back: 4\nYour moves: ffslhhbffhlfl\n")
+  })
 }

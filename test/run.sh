@@ -21,6 +21,12 @@ echo brake >&3
 read_until 'Your speed is 1.'
 printf '\377\033[2J\n' >&3
 read_until "That isn't a move"
+
+# So does the offer of another try, after the finish.
+printf '%099d\n' 0 | tr 0 f >&3
+read_until 'Type back to try again.'
+echo back to 2 >&3
+read_until 'Your speed is 1.'
 echo quit >&3
 read_until 'You left the race after 1 turn.'
 wait "$game"
