@@ -123,3 +123,59 @@ test "each finish prints its own chart, and so does leaving a reopened race" wit
     expect output.ends_with("\nTurns taken back: 4\nYour moves: ffslhhbffhlfl\n")
   })
 }
+
+// Whole games, as the owner wrote them out.
+const transcripts = embed "golden/"
+
+fn expect_transcript(options: Str, input: Str, file: Str) {
+  (_, expected) = transcripts.first_where(each => each.0 == file) else panic("it's in golden/")
+  with_game(() => {
+    played = run_command(options, input: input)
+    expect played.exit_code == 0 and played.stderr == ""
+    expect played.stdout == expected.utf8_lossy()
+  })
+}
+
+test "a brake is taken back with its wave and its cost" with scenarios {
+  expect_transcript("--seed 7", "bff\nchart\nback 3\nchart\nf\nquit\n", "brake_taken_back.txt")
+}
+
+test "pulling out in time saves what a wave cost" with scenarios {
+  expect_transcript(
+    "--seed 2",
+    "ffffflf\nchart\nback to 4\nl\nback\nlook l\nlf\n",
+    "pulling_out_in_time.txt",
+  )
+}
+
+test "dawdling's costs move to its wave, and move back" with scenarios {
+  expect_transcript("--seed 7", "sss\nchart\nss\nchart\nback 2\n", "dawdling_becomes_a_wave.txt")
+}
+
+test "a refusal or a slip after back changes nothing" with scenarios {
+  expect_transcript(
+    "--seed 1",
+    "back\nff\nback 0\nback 3\nback to 0\nback to 3\nback 99999999999999999999999\nback -1\nback to\nback 1 f\nhelp\n  BACK  To 02\nback\nquit\n",
+    "refusals.txt",
+  )
+}
+
+test "a lost race is reopened and won" with scenarios {
+  expect_transcript(
+    "--seed 13 --laps 1",
+    "ffslhhbffhlflbffff\nback 17\nback soon\nback to 14\nff\nf\nback\n",
+    "second_try_wins.txt",
+  )
+}
+
+test "quit ends a race that was reopened" with scenarios {
+  expect_transcript(
+    "--seed 13 --laps 1",
+    "ffslhhbffhlflff\nback\nquit\nback\n",
+    "quit_after_reopening.txt",
+  )
+}
+
+test "a watched race reads nothing" with scenarios {
+  expect_transcript("--seed 5 --laps 1 --watch", "back\n", "watched.txt")
+}

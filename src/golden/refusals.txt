@@ -1,0 +1,104 @@
+The Jam Comes Around, seed 1
+You (Y) race Ada (A), Bo (B) and Cy (C) around a ring of 60 squares a lap.
+Each of you counts laps from your own starting square. Traffic runs to the
+right, and wraps around. A commuter is > cruising at 3, - slow or # stopped.
+Commuters stop dead behind brake lights, and wait two turns to restart.
+They move before you do. Nobody crashes: a car that's short of room goes as
+far as it can, and that's its new speed.
+
+  f, faster   speed up by 1, to at most 5 (an empty line does this too)
+  h, hold     keep your speed
+  l, lane     keep your speed and change lane, if the square beside is empty
+  s, slower   ease off by 1
+  b, brake    slow by 2, and show brake lights to the next car within 8 squares
+  fflf        make several moves in a row
+  look bff    forecast the traffic after those moves, without making them
+  chart       trace the waves so far
+  back 3      take back that many turns, or one if there's no number
+  back to 12  go back to the start of that turn
+  help, quit
+
+The prompt says how many squares each move would probably take you.
+
+inner |Y.....>.....>......>...>......B.....>......>.....>....>.....|
+outer |....>....>.....A....>......>......>.....>....C......>.....>.|
+Lap 1 of 3. Squares driven: You 0, Ada 0, Bo 0, Cy 0
+Your speed is 3. Next: faster 4, hold 3, lane 3, slower 2, brake 1?
+Can't go back there. Turns played: 0.
+Lap 1 of 3. Squares driven: You 0, Ada 0, Bo 0, Cy 0
+Your speed is 3. Next: faster 4, hold 3, lane 3, slower 2, brake 1?
+
+Turn 1: You faster, Ada hold, Bo faster, Cy faster
+inner |....Y....>.....>......>...>.......B....>......>.....>....>..|
+outer |.>.....>....>.....A....>......>......>.....>.....C.....>....|
+
+Turn 2: You faster, Ada slower, Bo faster, Cy brake
+inner |>........Y..>.....>......>...>.........B..>......>.....>....|
+outer |....>.....>....>....A.....>......>......>..#.......C......>.|
+  Cy braked, and started wave 1.
+Lap 1 of 3. Squares driven: You 9, Bo 9, Cy 6, Ada 5
+Your speed is 5. Next: faster 5, hold 5, lane 3, slower 4, brake 3?
+Can't go back there. Turns played: 2.
+Lap 1 of 3. Squares driven: You 9, Bo 9, Cy 6, Ada 5
+Your speed is 5. Next: faster 5, hold 5, lane 3, slower 4, brake 3?
+Can't go back there. Turns played: 2.
+Lap 1 of 3. Squares driven: You 9, Bo 9, Cy 6, Ada 5
+Your speed is 5. Next: faster 5, hold 5, lane 3, slower 4, brake 3?
+Can't go back there. Turns played: 2.
+Lap 1 of 3. Squares driven: You 9, Bo 9, Cy 6, Ada 5
+Your speed is 5. Next: faster 5, hold 5, lane 3, slower 4, brake 3?
+Can't go back there. Turns played: 2.
+Lap 1 of 3. Squares driven: You 9, Bo 9, Cy 6, Ada 5
+Your speed is 5. Next: faster 5, hold 5, lane 3, slower 4, brake 3?
+Can't go back there. Turns played: 2.
+Lap 1 of 3. Squares driven: You 9, Bo 9, Cy 6, Ada 5
+Your speed is 5. Next: faster 5, hold 5, lane 3, slower 4, brake 3?
+That isn't a move or a command. Try f, h, l, s, b or help.
+Lap 1 of 3. Squares driven: You 9, Bo 9, Cy 6, Ada 5
+Your speed is 5. Next: faster 5, hold 5, lane 3, slower 4, brake 3?
+That isn't a move or a command. Try f, h, l, s, b or help.
+Lap 1 of 3. Squares driven: You 9, Bo 9, Cy 6, Ada 5
+Your speed is 5. Next: faster 5, hold 5, lane 3, slower 4, brake 3?
+That isn't a move or a command. Try f, h, l, s, b or help.
+Lap 1 of 3. Squares driven: You 9, Bo 9, Cy 6, Ada 5
+Your speed is 5. Next: faster 5, hold 5, lane 3, slower 4, brake 3?
+You (Y) race Ada (A), Bo (B) and Cy (C) around a ring of 60 squares a lap.
+Each of you counts laps from your own starting square. Traffic runs to the
+right, and wraps around. A commuter is > cruising at 3, - slow or # stopped.
+Commuters stop dead behind brake lights, and wait two turns to restart.
+They move before you do. Nobody crashes: a car that's short of room goes as
+far as it can, and that's its new speed.
+
+  f, faster   speed up by 1, to at most 5 (an empty line does this too)
+  h, hold     keep your speed
+  l, lane     keep your speed and change lane, if the square beside is empty
+  s, slower   ease off by 1
+  b, brake    slow by 2, and show brake lights to the next car within 8 squares
+  fflf        make several moves in a row
+  look bff    forecast the traffic after those moves, without making them
+  chart       trace the waves so far
+  back 3      take back that many turns, or one if there's no number
+  back to 12  go back to the start of that turn
+  help, quit
+
+The prompt says how many squares each move would probably take you.
+Lap 1 of 3. Squares driven: You 9, Bo 9, Cy 6, Ada 5
+Your speed is 5. Next: faster 5, hold 5, lane 3, slower 4, brake 3?
+
+Back to the start of turn 2.
+inner |....Y....>.....>......>...>.......B....>......>.....>....>..|
+outer |.>.....>....>.....A....>......>......>.....>.....C.....>....|
+Lap 1 of 3. Squares driven: You 4, Bo 4, Cy 4, Ada 3
+Your speed is 4. Next: faster 5, hold 4, lane 4, slower 3, brake 2?
+
+Back to the start of turn 1.
+inner |Y.....>.....>......>...>......B.....>......>.....>....>.....|
+outer |....>....>.....A....>......>......>.....>....C......>.....>.|
+Lap 1 of 3. Squares driven: You 0, Ada 0, Bo 0, Cy 0
+Your speed is 3. Next: faster 4, hold 3, lane 3, slower 2, brake 1?
+
+Nobody has started a wave.
+
+You left the race after 0 turns.
+Squares driven: You 0, Ada 0, Bo 0, Cy 0
+Turns taken back: 2
