@@ -69,6 +69,9 @@ pub fn Blame.cause_of(self, position: Size) -> Cause? {
 pub fn Blame.follow(edit self, turn: Turn) -> List<Cause?> {
   proved require turn.road == @road.after(turn.moves) and @turn < max_turns
   claim @road == turn.road and @turn == old @turn + 1 and result.size == racer_count
+  claim every racer, holder in result {
+    if holder is not none { turn.road.cars[racer].speed < cruising_speed }
+  }
 
   // A commuter that had stopped keeps its cause, whatever happens ahead of it.
   claim every i in racer_count..@links.size {

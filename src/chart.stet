@@ -1,7 +1,7 @@
 // Tells the story of the waves: as news after each turn, and as the closing chart.
 import ./blame { Act, Cause }
 import ./car { Lane, ring_size }
-import ./costs { Charge }
+import ./costs { Charge, total }
 import ./driver { driver_of, player }
 import ./road { Racer, racer_count }
 import ./waves { Spot, Wave, fit_in }
@@ -146,8 +146,8 @@ pub fn cost_lines(waves: [Wave], charges: [Charge]) -> List<Text> {
     "Squares lost below speed 3:",
     cost_line("wave", "began when", titles),
   ]
-  rows = cost_rows(waves, charges)
-  for i, row in rows {
+
+  for i, row in cost_rows(waves, charges) {
     if row.all(squares => squares == 0) { continue }
     cells = row.map(squares => "{squares}")
     lines.push(
@@ -159,18 +159,37 @@ pub fn cost_lines(waves: [Wave], charges: [Charge]) -> List<Text> {
     )
   }
 
-  totals = List.filled_by(racer_count, racer => "{rows.sum(row => row[racer])}")
+  totals = List.filled_by(racer_count, racer => "{lost_by(racer, charges)}")
   lines + [cost_line("", "in all", totals)]
+}
+
+fn lost_by(racer: Racer, charges: [Charge]) -> Int {
+  claim result == total(charges, racer)
+
+  charges.filter(charge => charge.racer == racer).sum(charge => charge.squares)
 }
 
 // Adds up what each racer lost. There's a row for each wave, and then one for each author's moves
 // that aren't waves yet.
 fn cost_rows(waves: [Wave], charges: [Charge]) -> List<[Int; racer_count]> {
+  claim result.size == waves.size + racer_count
+
+  // No square is left out of the table, or is in it twice.
+  claim every racer in 0..racer_count { result.sum(row => row[racer]) == total(charges, racer) }
+
   var wave_rows = Map<Cause, Size>()
   for i, wave in waves { wave_rows[wave.cause] = i }
 
   var rows = List.filled(waves.size + racer_count, [0; racer_count])
-  for charge in charges {
+  for done, charge in charges {
+    invariant every row in rows {
+      every squares in row { 0 <= squares <= 3 * done }
+    }
+
+    invariant every racer in 0..racer_count {
+      rows.sum(row => row[racer]) == total(charges[..done], racer)
+    }
+
     row = wave_rows.get(charge.cause) else (waves.size + charge.cause.author)
     rows[row][charge.racer] += charge.squares
   }

@@ -10,6 +10,18 @@ import ./road { Move, Moves, Racer, Road, racer_count }
 pub type Loss = Int where 1 <= it <= cruising_speed
 pub data Charge { racer: Racer, cause: Cause, squares: Loss }
 
+// Adds up the squares that a racer has been charged for.
+pub spec fn total(charges: [Charge], racer: Int) -> Int {
+  charges.sum(charge => if charge.racer == racer { charge.squares } else { 0 })
+}
+
+// The move has cost the racer at least one square.
+pub spec fn has_cost(charges: [Charge], cause: Cause, racer: Int) -> Bool {
+  any charge in charges {
+    charge.cause == cause and charge.racer == racer and charge.squares >= 1
+  }
+}
+
 pub type Ledger {
   pub readonly charges: List<Charge> = [],  // In the order that the squares were lost.
 
@@ -22,6 +34,18 @@ pub fn Ledger.new() -> Ledger { Ledger {} }
 // Charges one turn's losses. `blame` has followed that turn already, and gave `holders`.
 pub fn Ledger.follow(edit self, before: Road, moves: Moves, blame: Blame, holders: [Cause?]) {
   proved require holders.size == racer_count
+
+  // Each racer is charged for just the squares that it lost, and the earlier charges stand.
+  claim every racer in 0..racer_count {
+    total(@charges, racer) == total(old @charges, racer) + blame.road.lost(racer)
+  }
+
+  claim @charges.size >= old @charges.size and @charges[..old @charges.size] == old @charges
+
+  // The move that held a racer up has cost it something.
+  claim every racer, holder in holders {
+    if holder is some(cause) and blame.road.lost(racer) > 0 { has_cost(@charges, cause, racer) }
+  }
 
   for racer in 0..racer_count {
     now = blame.road.cars[racer]

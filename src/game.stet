@@ -2,10 +2,11 @@
 import big { Nat }
 import ./chart { chart_lines, cost_lines, news_lines }
 import ./command { parse_command }
+import ./costs { total }
 import ./driver { choose, player, with_rivals }
 import ./forecast { assumed_moves }
 import ./race { Laps, Race }
-import ./road { Move, Moves }
+import ./road { Move, Moves, racer_count }
 import ./start { starting_road }
 import ./view
 import ./waves { Tracer }
@@ -46,6 +47,11 @@ pub type Game {
 
   // The tracer has followed the race to its latest turn.
   claim @tracer.blame.road == @race.road() and @tracer.blame.turn == @race.turn()
+
+  // Every square that a racer has lost is charged, and only once.
+  claim every racer in 0..racer_count {
+    total(@tracer.ledger.charges, racer) == @race.history.lost(racer)
+  }
 
 pub fn Game.new(seed: u32, laps: Laps) -> Game {
   start = starting_road(seed)

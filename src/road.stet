@@ -57,6 +57,9 @@ pub spec fn Road.is_flowing(self) -> Bool {
   have_headway(@cars) and every each in @cars { each.speed >= cruising_speed }
 }
 
+// Counts the squares that a racer fell short of cruising speed, in the turn that led to this road.
+pub spec fn Road.lost(self, racer: Racer) -> Int { max(cruising_speed - @cars[racer].speed, 0) }
+
 // Returns none if there are too few cars for the racers, two are on the same square, or a commuter
 // shows brake lights.
 pub fn Road.of(take cars: List<Car>) -> Road? {

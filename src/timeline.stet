@@ -39,6 +39,9 @@ pub fn Timeline.distance(self, racer: Racer) -> Int {
   @turns.sum(turn => turn.road.cars[racer].speed)
 }
 
+// Counts the squares that a racer has lost since the start.
+pub spec fn Timeline.lost(self, racer: Racer) -> Int { @turns.sum(turn => turn.road.lost(racer)) }
+
 // A forecast that was made after `made_at` turns matches what happened next, square for square, for
 // as many turns as the drivers chose the moves that it assumed.
 pub proof fn forecast_comes_true(

@@ -1,7 +1,7 @@
 // Keeps the record of the waves. A cause becomes a wave once it has brought a commuter to a stop.
 import ./blame { Blame, Cause, Link, max_drift, max_turns }
 import ./car { Square }
-import ./costs { Ledger }
+import ./costs { Ledger, has_cost, total }
 import ./road { Racer, Road, racer_count }
 import ./timeline { Timeline, Turn }
 
@@ -56,6 +56,11 @@ pub type Tracer {
 }
   claim fit_in(@waves, @blame.turn)
 
+  // A wave that caught a racer has cost that racer at least one square.
+  claim every wave in @waves {
+    every caught in wave.catches { has_cost(@ledger.charges, wave.cause, caught.racer) }
+  }
+
 pub fn Tracer.new(start: Road) -> Tracer {
   proved require start.is_flowing()
 
@@ -66,9 +71,19 @@ pub fn Tracer.new(start: Road) -> Tracer {
 pub fn Tracer.of(history: Timeline) -> Tracer {
   proved require history.start.is_flowing()
   claim result.blame.road == history.now() and result.blame.turn == history.turns.size
+  claim every racer in 0..racer_count { total(result.ledger.charges, racer) == history.lost(racer) }
 
   var tracer = Tracer(history.start)
-  for turn in history.turns { tracer.follow(turn) }
+  for played, turn in history.turns {
+    invariant tracer.blame.turn == played and tracer.blame.road == history.road_at(played)
+    invariant every racer in 0..racer_count {
+      total(tracer.ledger.charges, racer)
+        == history.turns[..played].sum(each => each.road.lost(racer))
+    }
+
+    tracer.follow(turn)
+  }
+
   tracer
 }
 
@@ -78,6 +93,10 @@ pub fn Tracer.follow(edit self, turn: Turn) {
 
   // Every commuter that's standing still is noted, and no earlier stop is lost.
   claim has_stops(@waves, @blame, turn.road.cars.size) and keeps_stops(old @waves, @waves)
+
+  claim every racer in 0..racer_count {
+    total(@ledger.charges, racer) == total(old @ledger.charges, racer) + turn.road.lost(racer)
+  }
 
   before = @blame.road
   holders = @blame.follow(turn)
@@ -118,7 +137,7 @@ fn Tracer.note_stop(edit self, link: Link, square: Square) {
 }
 
 fn Tracer.note_catch(edit self, cause: Cause, racer: Racer, square: Square) {
-  proved require @blame.turn > 0
+  proved require @blame.turn > 0 and has_cost(@ledger.charges, cause, racer)
   claim keeps_stops(old @waves, @waves)
 
   if @caught_in[racer] == cause { return }
