@@ -8,8 +8,9 @@ import ./forecast { assumed_moves }
 import ./race { Laps, Race }
 import ./road { Move, Moves, racer_count }
 import ./start { starting_road }
+import ./timeline { forecast_comes_true }
 import ./view
-import ./waves { Tracer }
+import ./waves { Tracer, replayed }
 
 const drawn_turns = 5     // `look` draws this many turns, or the whole plan if that's longer.
 const outlook_turns = 20  // It then sums up this many more, which is about a lap.
@@ -47,6 +48,9 @@ pub type Game {
 
   // The tracer has followed the race to its latest turn.
   claim @tracer.blame.road == @race.road() and @tracer.blame.turn == @race.turn()
+
+  // The waves and costs come from the turns that stand, and from nothing else.
+  claim @tracer == replayed(@race.history.start, @race.history.turns)
 
   // Every square that a racer has lost is charged, and only once.
   claim every racer in 0..racer_count {
@@ -109,6 +113,14 @@ fn Game.drive(edit self, moves: [Move]) -> List<Text> {
 
 // Keeps only this many turns. They're traced afresh, so the others leave no mark on waves or costs.
 fn Game.go_back(edit self, kept: Int) -> List<Text> {
+  claim if 0 <= kept < (old @race).turn() {
+    @race.history.turns == (old @race.history.turns)[..kept] and not @race.is_over()
+  } else {
+    self == old self
+  }
+
+  claim @race.history.start == old @race.history.start and @race.laps == old @race.laps
+
   played = @race.turn()
   if kept < 0 or kept >= played { return ["Can't go back there. Turns played: {played}."] }
 
@@ -154,3 +166,17 @@ fn Game.latest_turn_lines(self) -> List<Text> {
 }
 
 fn help_lines() -> List<Text> { help.lines().map(line => "{line}") }
+
+// Two games in which the same moves stand have the same race, waves and costs, whatever was taken
+// back on the way there.
+pub proof fn only_standing_moves_matter(one: Game, other: Game) {
+  require one.race.history.start == other.race.history.start, one.race.laps == other.race.laps
+  require one.race.turn() == other.race.turn()
+  require every i, turn in one.race.history.turns {
+    turn.moves == other.race.history.turns[i].moves
+  }
+
+  claim one.race == other.race and one.tracer == other.tracer
+
+  forecast_comes_true(one.race.history, other.race.history, 0, one.race.turn())
+}

@@ -67,15 +67,43 @@ pub fn Tracer.new(start: Road) -> Tracer {
   Tracer { blame: Blame(start) }
 }
 
+// The tracer that has followed just these turns, if they make a race.
+pub spec fn replayed(start: Road, turns: [Turn]) -> Tracer? {
+  last = turns.last() else return if start.is_flowing() { started(start) } else { none }
+  tracer = try replayed(start, turns[..turns.size - 1])
+  if last.road != tracer.blame.road.after(last.moves) or tracer.blame.turn >= max_turns {
+    return none
+  }
+
+  followed(tracer, last)
+}
+
+// A proof can only run the tracer's code through a function with an optional result, which it reads
+// as none if memory runs out. These two are for `replayed`.
+fn started(start: Road) -> Tracer? {
+  proved require start.is_flowing()
+
+  Tracer(start)
+}
+
+fn followed(take tracer: Tracer, turn: Turn) -> Tracer? {
+  proved require turn.road == tracer.blame.road.after(turn.moves) and tracer.blame.turn < max_turns
+
+  tracer.follow(turn)
+  tracer
+}
+
 // Traces a race from its start. That's quick even for a long one, since no driver has to choose.
 pub fn Tracer.of(history: Timeline) -> Tracer {
   proved require history.start.is_flowing()
   claim result.blame.road == history.now() and result.blame.turn == history.turns.size
+  claim result == replayed(history.start, history.turns)
   claim every racer in 0..racer_count { total(result.ledger.charges, racer) == history.lost(racer) }
 
   var tracer = Tracer(history.start)
   for played, turn in history.turns {
     invariant tracer.blame.turn == played and tracer.blame.road == history.road_at(played)
+    invariant tracer == replayed(history.start, history.turns[..played])
     invariant every racer in 0..racer_count {
       total(tracer.ledger.charges, racer)
         == history.turns[..played].sum(each => each.road.lost(racer))
