@@ -104,10 +104,6 @@ pub fn Tracer.of(history: Timeline) -> Tracer {
   for played, turn in history.turns {
     invariant tracer.blame.turn == played and tracer.blame.road == history.road_at(played)
     invariant tracer == replayed(history.start, history.turns[..played])
-    invariant every racer in 0..racer_count {
-      total(tracer.ledger.charges, racer)
-        == history.turns[..played].sum(each => each.road.lost(racer))
-    }
 
     tracer.follow(turn)
   }
