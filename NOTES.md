@@ -1,7 +1,11 @@
 # Notes
 
 ## Open questions
-None.
+- From 17 commuters up, the seed's nudges can leave fewer than 3 empty squares between two of them.
+  The one behind would slow on turn 1 with no racer to blame, and could cost a racer squares that no
+  move is charged for, against rules 5 and 9. So on just those roads the one in front starts farther
+  on, as the first two of the other rules say. Is that the way you want it settled? The alternative
+  is to allow jams that have no author.
 
 ## Rules that must always hold
 1. No two cars are ever on the same square, and no car passes through another.
@@ -15,8 +19,19 @@ None.
    roads, rivals, forecasts, waves and costs. Only the count of turns taken back differs.
 9. Every square that a racer loses is charged exactly once.
 10. A wave that caught a racer has cost that racer at least one square.
+11. The road has exactly as many commuters as were asked for, from 0 to 24.
+12. The same seed, laps, count of commuters and moves always give the same race.
+13. `--commuters 16` is the same as no option, and each seed keeps the game that it had before there
+    was one.
 
 ## Other rules that a player would notice
+- Each racer has the half lap ahead of it, in its own lane. The commuters are dealt to these
+  stretches one at a time, in the order You, Ada, Bo, Cy. Of a stretch's k commuters, the j-th has
+  its place 30 × j ÷ (k + 1) squares ahead of the racer, rounded down. The seed nudges each by up to
+  one square, in order of place from the left of the drawn road, with the inner lane first on a tie.
+- A commuter whose nudge would leave fewer than 3 empty squares for the commuter behind it starts
+  just far enough on to leave 3. It's still within one square of its place.
+- The title gives the count of commuters, unless it's 16.
 - In a turn, the racers steer, then the commuters drive, and then the racers drive. So a racer can
   use room that a commuter has just left, but not room that another racer is leaving.
 - A car that's short of room goes as far as it can, and that's its new speed.
