@@ -7,7 +7,7 @@ import ./driver { choose, player, with_rivals }
 import ./forecast { assumed_moves }
 import ./race { Laps, Race }
 import ./road { Move, Moves, racer_count }
-import ./start { starting_road }
+import ./start { CommuterCount, starting_road, usual_commuters }
 import ./timeline { forecast_comes_true }
 import ./view
 import ./waves { Tracer, replayed }
@@ -57,8 +57,8 @@ pub type Game {
     total(@tracer.ledger.charges, racer) == @race.history.lost(racer)
   }
 
-pub fn Game.new(seed: u32, laps: Laps) -> Game {
-  start = starting_road(seed)
+pub fn Game.new(seed: u32, laps: Laps, commuters: CommuterCount = usual_commuters) -> Game {
+  start = starting_road(seed, commuters)
   Game { race: Race(start, laps), tracer: Tracer(start) }
 }
 

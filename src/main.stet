@@ -6,15 +6,23 @@ import io
 import ./command { begins_with_back }
 import ./game { Game }
 import ./race { Laps }
+import ./start { CommuterCount, usual_commuters }
 
 // Race three computer drivers around a crowded ring road.
 data Options {
-  seed: u32?,      // which road to race on (a random one if left out)
-  laps: Laps = 3,  // how many laps to race
-  watch: Bool,     // let the computer drive your car too
+  seed: u32?,                                  // which road to race on (a random one if left out)
+  laps: Laps = 3,                              // how many laps to race
+  commuters: CommuterCount = usual_commuters,  // how many commuters share the road
+  watch: Bool,                                 // let the computer drive your car too
 }
 
 Options is cli.Cli
+
+fn title(seed: u32, commuters: CommuterCount) -> Text {
+  var line = "The Jam Comes Around, seed {seed}"
+  if commuters != usual_commuters { line += ", {commuters.with_noun("commuter", "commuters")}" }
+  line
+}
 
 fn print(lines: [Text]) {
   for line in lines { Console.print(line) }
@@ -55,8 +63,8 @@ fn offer_retry(edit game: Game, edit input: io.Reader) -> Bool {
 fn main() -> u8 {
   options = cli.read<Options>("jam") catch e { return cli.report(e) }
   seed = options.seed else u32(Random.below(100_000))
-  var game = Game(seed, options.laps)
-  Console.print("The Jam Comes Around, seed {seed}")
+  var game = Game(seed, options.laps, options.commuters)
+  Console.print(title(seed, options.commuters))
   print(game.opening())
 
   if options.watch {

@@ -20,6 +20,44 @@ test "a bad option is refused" with scenarios {
   })
 }
 
+test "a bad count of commuters is refused by name" with scenarios {
+  with_game(() => {
+    count = each("25", "-1", "x", "1.5", "99999999999999999999999", "")
+    refusal = run_command("--seed 7 --commuters {count}")
+    expect refusal.exit_code == 2 and refusal.stdout == ""
+    expect refusal.stderr.contains("--commuters")
+  })
+}
+
+test "the options' help lists the count of commuters" with scenarios {
+  with_game(() => {
+    expect run_command("--help").stdout.contains("\n  --commuters N ")
+  })
+}
+
+// Counts the commuters on each road that's drawn, in the race or in a forecast.
+fn commuters_shown(output: Str) -> List<Int> {
+  lanes = output.lines().filter(line => line.contains("inner |") or line.contains("outer |"))
+  lanes.chunks(2).map(road => road.sum(lane => lane.count(">") + lane.count("-") + lane.count("#")))
+}
+
+test "every road shown has as many commuters as were asked for, each time" with scenarios {
+  with_game(() => {
+    count = each(0..=24)
+    (options, input) = ("--seed 7 --commuters {count}", "bl\nlook\nback 2\nf\n")
+    played = run_command(options, input: input)
+    expect commuters_shown(played.stdout) == List.filled(10, count)
+    expect run_command(options, input: input) == played
+  })
+}
+
+test "asking for sixteen commuters changes nothing" with scenarios {
+  with_game(() => {
+    options = "--seed {each(1, 2, 3)} --laps 1 --watch"
+    expect run_command("{options} --commuters 16") == run_command(options)
+  })
+}
+
 fn turns_in(output: Str) -> Int { output.lines().count(line => line.starts_with("Turn ")) }
 
 test "moves take a turn each, and help and slips take none" with scenarios {
@@ -178,4 +216,36 @@ test "quit ends a race that was reopened" with scenarios {
 
 test "a watched race reads nothing" with scenarios {
   expect_transcript("--seed 5 --laps 1 --watch", "back\n", "watched.txt")
+}
+
+test "a quiet road stays as quiet after going back" with scenarios {
+  expect_transcript(
+    "--seed 7 --laps 1 --commuters 8",
+    "sb\nfff\nback 2\nf\nquit\n",
+    "eight_commuters.txt",
+  )
+}
+
+test "a road with no commuters is a dead heat" with scenarios {
+  expect_transcript("--seed 3 --laps 1 --commuters 0 --watch", "", "no_commuters.txt")
+}
+
+test "the title counts one commuter" with scenarios {
+  expect_transcript("--seed 7 --laps 1 --commuters 1", "f\n", "one_commuter.txt")
+}
+
+test "three commuters share each stretch" with scenarios {
+  expect_transcript("--seed 5 --laps 1 --commuters 12", "bf\n", "twelve_commuters.txt")
+}
+
+test "seven commuters are dealt unevenly" with scenarios {
+  expect_transcript("--seed 1 --laps 1 --commuters 7 --watch", "", "seven_commuters.txt")
+}
+
+test "the title doesn't count sixteen commuters" with scenarios {
+  expect_transcript("--seed 7 --laps 1 --commuters 16", "b\nff\n", "sixteen_commuters.txt")
+}
+
+test "heavy traffic that flows keeps the nudges that it drew" with scenarios {
+  expect_transcript("--seed 5 --laps 1 --commuters 18", "bf\n", "eighteen_commuters.txt")
 }
