@@ -1,6 +1,6 @@
 import ./car { Car }
 import ./helpers { inner, outer, random_turns, road_of, solo_road }
-import ./start { starting_road }
+import ./start { CommuterCount, starting_road }
 
 test "on an open road, a driver speeds up" {
   expect choose(Race(solo_road(inner(0), []), 3), 0) == :faster
@@ -52,8 +52,8 @@ fn would_win(take race: Race, racer: Racer, move: Move) -> Bool {
   race.has_won(racer)
 }
 
-test "a driver who can see a winning move makes one" (seed: u32, calm: u8) {
-  var race = Race(starting_road(seed), 1)
+test "a driver who can see a winning move makes one" (seed: u32, count: CommuterCount, calm: u8) {
+  var race = Race(starting_road(seed, count), 1)
   for moves in random_turns(seed, calm) {
     if race.is_over() { break }
     for racer in 0..racer_count {

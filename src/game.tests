@@ -117,10 +117,11 @@ type FewMoves = List<Move> where it.size <= 10
 test "every line of a forecast is what a race with the same moves reports" (
   seed: u32,
   laps: FewLaps,
+  count: CommuterCount,
   opening: FewMoves,
   plan: FewMoves,
 ) {
-  var game = Game(seed, laps)
+  var game = Game(seed, laps, count)
   _ = game.drive(opening)
   shown = game.respond("look {plan.map(move => move.name).join(" ")}")
   expect shown[2..shown.size - 1]
@@ -172,11 +173,12 @@ type Tries = List<Try> where it.size <= 6
 
 test "after going back, the game is the one in which only the moves that stand were played" (
   seed: u32,
+  count: CommuterCount,
   opening: [Letter; 12],
   tries: Tries,
 ) {
   // One lap takes about 15 turns, so many of these races finish and are reopened.
-  var game = Game(seed, 1), standing = word(opening), taken_back = 0
+  var game = Game(seed, 1, count), standing = word(opening), taken_back = 0
   _ = game.respond(standing)
   for step in tries {
     (line, kept) = match step {
@@ -198,7 +200,7 @@ test "after going back, the game is the one in which only the moves that stand w
 
     taken_back += standing.size - kept
     standing.truncate(kept)
-    var fresh = Game(seed, 1)
+    var fresh = Game(seed, 1, count)
     if kept > 0 { _ = fresh.respond(standing) }
     expect reply == ["", "Back to the start of turn {kept + 1}."] + fresh.opening().last_items(2)
     expect game == Game { ..fresh, turns_taken_back: Nat.from_u64(u64(taken_back)) }

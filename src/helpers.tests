@@ -75,10 +75,12 @@ fn bunched_road(edit rng: random.Rng) -> Road {
 
 const bunched_moves: List<Move> = [:faster, :hold, :slower, :lane, :lane, :lane, :brake, :brake]
 
-// Traces one long race, and many short ones from a bunch. The racers seldom meet in a long one.
+// Traces a long race in the usual traffic, one with any count of commuters, and many short ones
+// from a bunch. The racers seldom meet in a long one.
 pub fn random_races(seed: u32, calm: u8) -> List<(Timeline, List<Wave>)> {
   var rng = random.new(seed), races = List<(Timeline, List<Wave>)>()
   races.push(traced(starting_road(seed), random_turns(seed, calm)))
+  races.push(traced(starting_road(seed, seed % 25), random_turns(seed, calm)))
   for _ in 0..60 {
     turns = List.filled_by(4, _ => {
       var moves = [Move.faster; 4]

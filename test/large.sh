@@ -5,6 +5,10 @@ set -eu
 timeout 60 "$PROGRAM" --watch --seed 4 --laps 100 > watched
 grep -q 'turns!$' watched
 
+# The same in the heaviest traffic.
+timeout 60 "$PROGRAM" --watch --seed 4 --laps 100 --commuters 24 > out
+grep -q 'turns!$' out
+
 # Ten million moves on a line, first as a forecast and then for real. Both stop at the finish.
 head -c 10000000 /dev/zero | tr '\0' f > moves
 { printf 'look '; cat moves; echo; cat moves; } | timeout 60 "$PROGRAM" --seed 1 > out

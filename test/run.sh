@@ -36,3 +36,11 @@ for seed in $(seq 1 40); do
   timeout 30 "$PROGRAM" --watch --seed "$seed" > out
   grep -q 'turns!$' out || { echo "nobody won on seed $seed"; exit 1; }
 done
+
+# They do so in any traffic.
+for count in $(seq 0 24); do
+  for seed in 1 2 3 4; do
+    timeout 30 "$PROGRAM" --watch --seed "$seed" --commuters "$count" > out
+    grep -q 'turns!$' out || { echo "nobody won on seed $seed with $count commuters"; exit 1; }
+  done
+done
