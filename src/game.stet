@@ -58,6 +58,8 @@ pub type Game {
   }
 
 pub fn Game.new(seed: u32, laps: Laps, commuters: CommuterCount = usual_commuters) -> Game {
+  claim result.race.road().cars.size == racer_count + commuters
+
   start = starting_road(seed, commuters)
   Game { race: Race(start, laps), tracer: Tracer(start) }
 }
