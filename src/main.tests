@@ -83,6 +83,15 @@ test "nobody drives on after the finish" with scenarios {
   })
 }
 
+test "a rival wins if the player parks beside an open lane" with scenarios {
+  with_game(() => {
+    (options, opening, stay) =
+      each(("--seed 1 --commuters 0", "sssll", "h"), ("--seed 60 --commuters 8", "sfshshfflf", "s"))
+    lines = run_command(options, input: "{opening}{stay.repeat(150)}\n").stdout.lines()
+    expect lines.any(line => line.contains(" wins in "))
+  })
+}
+
 test "the player's wave is in the news, the chart and the closing chart" with scenarios {
   with_game(() => {
     output = run_command("--seed 1", input: "b\nchart\n").stdout
