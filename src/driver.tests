@@ -1,3 +1,4 @@
+import random
 import ./car { Car }
 import ./helpers { inner, outer, random_turns, road_of, solo_road }
 import ./start { CommuterCount, starting_road }
@@ -27,6 +28,50 @@ test "the rivals finish even if the player parks" {
     expect race.turn() < 150
     race.play(with_rivals(race, :brake))
   }
+}
+
+type StoppingMove = Move where it is :hold | :slower | :brake
+type Opening = List<Move> where it.size <= 10
+
+// The player stops for good in its lane, and then makes these moves over and over.
+fn expect_rival_to_finish(take race: Race, stay: [StoppingMove; 3]) {
+  while not race.is_over() {
+    expect race.turn() < 150
+    is_moving = race.road().cars[player].speed > 0
+    race.play(with_rivals(race, if is_moving { :brake } else { stay[race.turn() % 3] }))
+  }
+
+  expect not race.has_won(player)
+}
+
+test "if the player stops for good in one lane, a rival finishes" (
+  seed: u32,
+  count: CommuterCount,
+  opening: Opening,
+  stay: [StoppingMove; 3],
+) {
+  var race = Race(starting_road(seed, count), 2)
+  for move in opening { race.play(with_rivals(race, move)) }
+  expect_rival_to_finish(race, stay)
+}
+
+// The rivals and some of the commuters stand behind the player, nose to tail and in any order. The
+// other commuters cruise in the other lane.
+fn queue_behind_player(seed: u32, count: CommuterCount) -> Road {
+  var rng = random.new(seed)
+  queued = rng.between(max(count - 12, 0), min(count, 12))
+  var squares = List.filled_by(3 + queued, n => 29 - n)
+  rng.shuffle(edit squares)
+  cruising = rng.sample(List.filled_by(15, n => outer(4 * n)), count - queued)
+  road_of([inner(30, 0)] + squares.map(square => inner(square, 0)) + cruising)
+}
+
+test "one finishes even if they're all in the queue behind the player" (
+  seed: u32,
+  count: CommuterCount,
+  stay: [StoppingMove; 3],
+) {
+  expect_rival_to_finish(Race(queue_behind_player(seed, count), 1), stay)
 }
 
 test "playing the traffic forward beats holding the pedal down" {
