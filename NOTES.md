@@ -21,8 +21,10 @@
 10. A wave that caught a racer has cost that racer at least one square.
 11. The road has exactly as many commuters as were asked for, from 0 to 24.
 12. The same seed, laps, count of commuters and moves always give the same race.
-13. `--commuters 16` is the same as no option, and each seed keeps the game that it had before there
-    was one.
+13. `--commuters 16` is the same as no option. Each seed keeps the road that it had before there was
+    one, and until the player has parked, every car drives as it did then.
+14. If the player stops for good and stays in one lane, a rival finishes, on any seed and with any
+    count of commuters.
 
 ## Other rules that a player would notice
 - Each racer has the half lap ahead of it, in its own lane. The commuters are dealt to these
@@ -48,8 +50,12 @@
 - `look` draws 5 turns, or the whole plan if that's longer, and then lists 20 more turns' waves.
 - A computer driver takes a win that it forecasts for this turn, however spiteful it is. It guesses
   the others' moves as `look` does, so it can still be surprised at the line.
-- A computer driver who is stopped always moves off once there's room. A player may park, and by
-  weaving at a standstill may even block both lanes for good. There's no limit on turns.
+- A computer driver who is stopped always moves off once there's room.
+- The player is parked after driving no square in each of the last five turns, if each of them ended
+  with the square ahead empty. A rival in the player's lane, at speed 0 with no room ahead, then
+  chooses `lane` if the square beside it and the one ahead of that are both empty, unless it sees a
+  win.
+- By weaving at a standstill, a player may block both lanes for good. There's no limit on turns.
 - A wave is counted once it has stopped a commuter. Its author is the racer who braked, cut in, or
   dawdled (stayed below 3 by choice). A racer who joins a queue only passes on that queue's wave,
   while it has no room to go faster. But a brake is always its own act if the lights stop a commuter

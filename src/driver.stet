@@ -1,5 +1,5 @@
 // Who is racing, and how a computer driver picks a move.
-import ./car { ring_size, top_speed }
+import ./car { Car, ring_size, top_speed }
 import ./forecast { assumed_moves, forecast }
 import ./race { Distances, Race }
 import ./road { Move, Moves, Racer, Road, racer_count }
@@ -15,6 +15,7 @@ pub table Driver | title: Str | letter: Str | foresight: Size | spite: Int {
 }
 
 pub const player: Racer = 0
+const parking_turns = 5  // The player is parked after standing still, with room, for this long.
 
 pub fn driver_of(racer: Racer) -> Driver { Driver.all[racer] }
 
@@ -35,8 +36,8 @@ pub fn with_rivals(race: Race, player_move: Move) -> Moves {
   moves
 }
 
-// Takes a win if there's one in sight. Otherwise forecasts every pair of moves, and begins on the
-// best pair. A tie goes to the earlier move.
+// Takes a win if there's one in sight. Otherwise goes by its forecasts, unless it needs to get
+// going.
 pub fn choose(race: Race, racer: Racer) -> Move {
   if winning_move(race, racer) is some(move) { return move }
 
@@ -45,6 +46,28 @@ pub fn choose(race: Race, racer: Racer) -> Move {
   own = race.road().cars[racer]
   if own.speed == 0 and own.room(race.road().cars) > 0 { return :faster }
 
+  // Nor does it wait behind a parked player, whom its forecasts always expect to drive off.
+  if own.speed == 0 and is_player_parked(race) and can_pull_out(own, race.road()) { return :lane }
+
+  best_forecast(race, racer)
+}
+
+fn is_player_parked(race: Race) -> Bool {
+  race.turn() >= parking_turns and race.history.turns.last_items(parking_turns).all(turn => {
+    parked = turn.road.cars[player]
+    parked.speed == 0 and parked.room(turn.road.cars) > 0
+  })
+}
+
+// Says whether a car is in the player's lane, with an empty square beside it and one ahead of that.
+fn can_pull_out(own: Car, road: Road) -> Bool {
+  own.lane == road.cars[player].lane
+    and not own.has_car_beside(road.cars)
+    and Car { ..own, lane: own.lane.other }.room(road.cars) > 0
+}
+
+// Forecasts every pair of moves, and begins on the best pair. A tie goes to the earlier move.
+fn best_forecast(race: Race, racer: Racer) -> Move {
   foresight = driver_of(racer).foresight
   var best = Move.faster, best_score = Int.min_value()
   for first in Move.all {

@@ -1,5 +1,5 @@
 import random
-import ./car { Car }
+import ./car { Lane }
 import ./helpers { inner, outer, random_turns, road_of, solo_road }
 import ./start { CommuterCount, starting_road }
 
@@ -72,6 +72,94 @@ test "one finishes even if they're all in the queue behind the player" (
   stay: [StoppingMove; 3],
 ) {
   expect_rival_to_finish(Race(queue_behind_player(seed, count), 1), stay)
+}
+
+// The player holds still for this many turns, with Ada at its bumper, and Bo and Cy out of the way.
+fn standing_race(turns: Int, commuters: [Car] = []) -> Race {
+  cars: List<Car> = [inner(30, 0), inner(29, 0), outer(40, 0), outer(50, 0)]
+  var race = Race(road_of(cars + commuters), 3)
+  for _ in 0..turns { race.play([:hold; 4]) }
+  race
+}
+
+test "the player is parked after five turns of driving no square" {
+  turns = each(0..8)
+  expect is_player_parked(standing_race(turns)) == (turns >= 5)
+}
+
+test "changing lane at a standstill is still parking, but driving one square ends it" {
+  var race = standing_race(5)
+  race.play([:lane, :hold, :hold, :hold])
+  expect is_player_parked(race)
+
+  race.play([:faster, :hold, :hold, :hold])
+  for _ in 0..5 {
+    expect not is_player_parked(race)
+    race.play([:slower, :hold, :hold, :hold])
+  }
+
+  expect is_player_parked(race)
+}
+
+test "a turn that ends with a car right ahead doesn't count toward parking" {
+  // The commuter moves off in turn 3.
+  turns = each(0..10)
+  expect is_player_parked(standing_race(turns, [inner(31, 0)])) == (turns >= 7)
+}
+
+test "a rival pulls out from behind a parked player" { expect choose(standing_race(5), 1) == :lane }
+
+test "a rival who sees a win takes it, even in a parked player's queue" {
+  // Ada drives round to one square short of the line, behind Bo. She guesses that he'll pull out.
+  var race = Race(road_of([inner(31, 0), outer(30, 1), inner(30, 0), inner(10, 0)]), 1)
+  for _ in 0..59 { race.play([:hold; 4]) }
+  race.play([:hold, :lane, :hold, :hold])
+  expect race.distances[1] == 59 and race.road().cars[1].speed == 0
+  expect choose(race, 1) == :faster and choose(race, 2) == :lane
+}
+
+fn is_empty(road: Road, lane: Lane, square: Int) -> Bool {
+  not road.cars.any(each => each.lane == lane and each.square == square % 60)
+}
+
+test "a rival pulls out just when the owner's rule says, and otherwise chooses as it always has" (
+  seed: u32,
+  count: CommuterCount,
+) {
+  var race = Race(queue_behind_player(seed, count), 3), rng = random.new(seed), stood = 0
+  for _ in 0..20 {
+    road = race.road()
+    for rival in 1..4 {
+      Car { lane, square, speed, .. } = road.cars[rival]
+      expected: Move = if speed == 0 and is_empty(road, lane, square + 1) {
+        :faster
+      } else if stood >= 5
+          and lane == road.cars[player].lane
+          and speed == 0
+          and is_empty(road, lane.other, square)
+          and is_empty(road, lane.other, square + 1) {
+        :lane
+      } else {
+        best_forecast(race, rival)
+      }
+
+      expect choose(race, rival) == expected
+    }
+
+    // Everybody mostly stands still, so that the queue lasts.
+    var moves = [Move.slower; 4]
+    for edit move in moves {
+      if rng.below(6) == 0 { move = Move.all[rng.below(5)] }
+    }
+
+    race.play(moves)
+    own = race.road().cars[player]
+    stood = if own.speed == 0 and is_empty(race.road(), own.lane, own.square + 1) {
+      stood + 1
+    } else {
+      0
+    }
+  }
 }
 
 test "playing the traffic forward beats holding the pedal down" {

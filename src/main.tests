@@ -85,10 +85,12 @@ test "nobody drives on after the finish" with scenarios {
 
 test "a rival wins if the player parks beside an open lane" with scenarios {
   with_game(() => {
-    (options, opening, stay) =
-      each(("--seed 1 --commuters 0", "sssll", "h"), ("--seed 60 --commuters 8", "sfshshfflf", "s"))
-    lines = run_command(options, input: "{opening}{stay.repeat(150)}\n").stdout.lines()
-    expect lines.any(line => line.contains(" wins in "))
+    (options, opening, stay, verdict) = each(
+      ("--seed 1 --commuters 0", "sssll", "h", "Ada and Bo and Cy tie for the win in 42 turns!"),
+      ("--seed 60 --commuters 8", "sfshshfflf", "s", "Cy wins in 44 turns!"),
+    )
+
+    expect run_command(options, input: "{opening}{stay.repeat(150)}\n").stdout.lines().has(verdict)
   })
 }
 

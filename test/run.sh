@@ -44,3 +44,12 @@ for count in $(seq 0 24); do
     grep -q 'turns!$' out || { echo "nobody won on seed $seed with $count commuters"; exit 1; }
   done
 done
+
+# A rival finishes in any traffic if the player stops for good.
+for count in $(seq 0 24); do
+  for opening in sssll sfshshfflf; do
+    printf '%s%0500d\n' "$opening" 0 | tr 0 s |
+      timeout 30 "$PROGRAM" --seed "$count" --commuters "$count" > out
+    grep -q 'turns!$' out || { echo "nobody won after $opening with $count commuters"; exit 1; }
+  done
+done
