@@ -111,6 +111,23 @@ test "a move's earlier costs go to its wave's row once it has one" with scenario
   })
 }
 
+test "waiting one turn in a jam doesn't take it over" with scenarios {
+  with_game(() => {
+    output = run_command("--seed 81", input: "fhfffff{each("h", "s", "b")}\n").stdout
+    expect not output.contains("wave 4")
+    expect output.contains("\n    2  Ada cut in       12      3      0      4\n")
+    expect output.contains("\n       You, no wave      3      0      0      0\n")
+  })
+}
+
+test "a brake isn't charged for a rival who cuts in too close behind it" with scenarios {
+  with_game(() => {
+    output = run_command("--seed 43", input: "bllblffbffffff{each("f", "b")}\n").stdout
+    expect output.contains("\n       You, no wave      8      0      0      9\n")
+    expect output.contains("\n       Bo, no wave       0      0      1      0\n")
+  })
+}
+
 test "a race is as many laps as were asked for, or else three" with scenarios {
   with_game(() => {
     (option, laps) = each(("", 3), ("--laps 1", 1), ("--laps 4", 4))
