@@ -37,10 +37,28 @@ spec fn are_known(links: [Link?], earlier: [Link?], moves: Moves, turn: Int) -> 
   }
 }
 
+// The cause is a brake or a dawdle that was made in this turn.
+spec fn is_new_slowing(cause: Cause?, turn: Int) -> Bool {
+  cause is some(made) and made.turn == turn and made.act != :cutting_in
+}
+
+// The car is a commuter who had room, and was stopped by this racer's brake lights.
+spec fn is_stopped_by(racer: Racer?, position: Size, before: [Car], cars: [Car]) -> Bool {
+  racer is some(braker)
+    and racer_count <= position < cars.size == before.size
+    and cars[position].speed == 0
+    and cars[braker].is_braking
+    and next_in_lane(position, cars) == braker
+    and cars[position].gap_to(before[braker]) > 0
+}
+
 pub type Blame { pub readonly road: Road, pub readonly turn: TurnCount = 0, links: List<Link?> }
   claim have_headway(@road.cars)
   claim @links.size == @road.cars.size
   claim are_within(@links, @turn * max_drift)
+  claim every each in @links {
+    if each is some(link) { link.cause.turn <= @turn }
+  }
 
   // Every slow car has a racer to blame, and no other car does.
   claim every i, each in @road.cars { (each.speed < cruising_speed) == (@links[i] is not none) }
@@ -80,6 +98,26 @@ pub fn Blame.follow(edit self, turn: Turn) -> List<Cause?> {
 
   // Causes are only handed on, apart from those of racers who did more than speed up in this turn.
   claim are_known(@links, old @links, turn.moves, @turn)
+
+  // In its own turn, a brake or a dawdle is blamed for no commuter but one that its lights stopped,
+  // and for no other racer but one that runs into that commuter.
+  claim every i in racer_count..@links.size {
+    if is_new_slowing(@links[i]?.cause, @turn) {
+      is_stopped_by(@links[i]?.cause.author, i, (old @road).cars, @road.cars)
+    }
+  }
+
+  claim every racer, holder in result {
+    if is_new_slowing(holder, @turn) {
+      is_stopped_by(holder?.author, next_in_lane(racer, @road.cars), (old @road).cars, @road.cars)
+    }
+  }
+
+  claim every racer in 0..racer_count {
+    if is_new_slowing(@links[racer]?.cause, @turn) {
+      @links[racer]?.cause.author == racer or @links[racer]?.cause == result[racer]
+    }
+  }
 
   number = @turn + 1
   (before, cars) = (@road.cars[..], turn.road.cars[..])

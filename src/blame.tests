@@ -14,7 +14,8 @@ data Step {
   ahead: Int,  // The next car in its lane.
   squares_to_ahead: Int,
   is_held_up: Bool,
-  is_queueing: Bool,  // It was held up, and doesn't answer for a move of its own.
+  is_queueing: Bool,      // It was held up, and doesn't answer for a move of its own.
+  has_lights_seen: Bool,  // It braked, and so stopped a commuter who had room.
   act: Cause?,
 }
 
@@ -70,28 +71,31 @@ fn steps(history: Timeline, turn: Size) -> List<Step> {
       squares_to_ahead: square - now.square,
       is_held_up,
       is_queueing: is_held_up and not is_own_move,
+      has_lights_seen: move == :brake and is_seen,
       act: act.map(kind => Cause { author: i, act: kind, turn, lane: now.lane }),
     }
   })
 }
 
+fn slowed_before(race: Replay, turn: Int, car: Int) -> Cause? {
+  if turn > 1 and race[turn - 2][car].speed < 3 { blamed(race, turn - 1, car) } else { none }
+}
+
 // The cause that a car brings to a turn: what it does itself, or else what had slowed it before.
 fn brought(race: Replay, turn: Int, car: Int) -> Cause? {
-  earlier = if turn > 1 and race[turn - 2][car].speed < 3 {
-    blamed(race, turn - 1, car)
-  } else {
-    none
-  }
-
+  earlier = slowed_before(race, turn, car)
   act = race[turn - 1][car].act else return earlier
   if act.act == :dawdling and earlier?.author == car { earlier } else { act }
 }
+
+// Of this turn's moves, the car behind can only be held up by a cut-in or by brake lights.
+fn shows_move(step: Step) -> Bool { step.act?.act == :cutting_in or step.has_lights_seen }
 
 // The cause that a car shows to the one behind it. A racer in a queue shows the queue's.
 fn shown(race: Replay, turn: Int, car: Int) -> Cause? {
   step = race[turn - 1][car]
   if car < 4 and step.is_queueing and shown(race, turn, step.ahead) is some(cause) { return cause }
-  brought(race, turn, car)
+  if shows_move(step) { step.act } else { slowed_before(race, turn, car) }
 }
 
 // The cause of the car that held this one up, if one did. A commuter has driven before a racer
@@ -108,7 +112,7 @@ fn inherited(race: Replay, turn: Int, car: Int) -> Cause? {
 }
 
 fn blamed(race: Replay, turn: Int, car: Int) -> Cause? {
-  inherited(race, turn, car) else shown(race, turn, car)
+  inherited(race, turn, car) else brought(race, turn, car)
 }
 
 test "each stopped commuter is put down to the act that the model traces it to" (
@@ -164,7 +168,7 @@ fn shown_place(race: Replay, turn: Int, car: Int) -> Int {
     return shown_place(race, turn, step.ahead) - step.squares_to_ahead
   }
 
-  if brought(race, turn, car)?.turn == turn { return 0 }
+  if shows_move(step) { return 0 }
   blamed_place(race, turn - 1, car) + step.speed
 }
 
@@ -174,8 +178,10 @@ fn blamed_place(race: Replay, turn: Int, car: Int) -> Int {
     blamed_place(race, turn, step.ahead) - step.squares_to_ahead
   } else if inherited(race, turn, car) is not none {
     shown_place(race, turn, step.ahead) - step.squares_to_ahead
+  } else if brought(race, turn, car)?.turn == turn {
+    0
   } else {
-    shown_place(race, turn, car)
+    blamed_place(race, turn - 1, car) + step.speed
   }
 }
 

@@ -138,6 +138,24 @@ test "nobody is blamed for braking or dawdling that slowed no car below 3" (seed
   }
 }
 
+test "a brake or a dawdle is blamed at once only for a car that it made a difference to" (
+  seed: u32,
+  calm: u8,
+) {
+  for (history, _) in random_races(seed, calm) {
+    var blame = Blame(history.start)
+    for turn in history.turns {
+      holders = blame.follow(turn)
+      for i, now in turn.road.cars {
+        for cause in [blame.cause_of(i), holders.get(i) else none].filter_map(each => each) {
+          if cause.turn < blame.turn or cause.act == :cutting_in or cause.author == i { continue }
+          expect without_move(history, cause.turn, cause.author).cars[i] != now
+        }
+      }
+    }
+  }
+}
+
 // Says whether a racer has just changed lane, and ended up right behind a car that was standing
 // still and hasn't moved off.
 fn has_joined_queue(history: Timeline, turn: Size, racer: Racer) -> Bool {
