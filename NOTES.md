@@ -25,6 +25,7 @@
     one, and until the player has parked, every car drives as it did then.
 14. If the player stops for good and stays in one lane, a rival finishes, on any seed and with any
     count of commuters.
+15. Nobody is blamed for holding up a car by a brake or a dawdle that can't yet have affected it.
 
 ## Other rules that a player would notice
 - Each racer has the half lap ahead of it, in its own lane. The commuters are dealt to these
@@ -60,6 +61,13 @@
   dawdled (stayed below 3 by choice). A racer who joins a queue only passes on that queue's wave,
   while it has no room to go faster. But a brake is always its own act if the lights stop a commuter
   who had room, and so is a cut-in, unless the car ahead was standing still and stays so.
+- On the turn that it's made, a brake or a dawdle is blamed for no other car, except a commuter who
+  had room and was stopped by its lights, and so for a racer who runs into that commuter. Any other
+  car that the racer holds up on that turn is put down to the queue that's holding the racer, or else
+  to what slowed the racer before. If there's neither, the held car is charged by rules 2 and 3 of
+  the costs. This goes for waves, catches and costs alike, but not for the racer's own lost squares.
+- A racer passes on what had slowed the commuter ahead before this turn. What slows that commuter in
+  this turn reaches the racer at once, and the cars behind the racer a turn later.
 - A stopped commuter stays in the wave that stopped it until it moves, whoever acts ahead of it.
 - A racer is caught in a wave when one of its cars holds the racer below speed 3. That counts
   once, until the racer is back at 3, takes on another wave, or does something new to be blamed for

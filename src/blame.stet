@@ -2,7 +2,8 @@
 // affects it.
 //
 // Every car that's below cruising speed carries a cause. A racer gets a new one by braking, cutting
-// in or dawdling, and a car that's held up takes the cause of the car ahead.
+// in or dawdling, and a car that's held up takes the cause of the car ahead. But the cars behind a
+// racer go by where it began the turn, so only a cut-in and brake lights can affect them at once.
 import ./car { Car, Lane, cruising_speed, ring_size }
 import ./road { Move, Moves, Racer, Road, have_headway, racer_count, slowing_has_a_reason }
 import ./timeline { Turn }
@@ -121,20 +122,28 @@ pub fn Blame.follow(edit self, turn: Turn) -> List<Cause?> {
 
   number = @turn + 1
   (before, cars) = (@road.cars[..], turn.road.cars[..])
-  brought = @brought_to(turn)
+  kept = @kept_in(turn)
+  brought = @brought_to(turn, kept)
   may_queue =
     List.filled_by(cars.size, i => i < racer_count and not answers_for_move(i, before, cars))
 
+  // Each car shows the one behind it what was slowing it already, unless its move is felt at once.
+  var shown = List.filled_by(cars.size, i => if is_felt_at_once(i, before, cars) {
+    brought[i]
+  } else {
+    kept[i]
+  })
+
   // A racer who joins a queue passes on its cause, rather than start a new wave. That takes a pass
   // for each racer, since they may all stand nose to tail.
-  var shown = copy brought
+  spec unqueued = shown
   for pass in 0..racer_count {
     invariant are_within(shown, @turn * max_drift + (pass + 1) * ring_size)
     invariant shown.size == cars.size
-    invariant every i in racer_count..cars.size { shown[i] == brought[i] }
+    invariant every i in racer_count..cars.size { shown[i] == kept[i] }
     invariant are_known(shown, @links, turn.moves, number)
     invariant every i in 0..cars.size {
-      if brought[i] is not none { shown[i] is not none }
+      if unqueued[i] is not none { shown[i] is not none }
     }
 
     shown = spread(shown, cars, may_queue)
@@ -142,7 +151,14 @@ pub fn Blame.follow(edit self, turn: Turn) -> List<Cause?> {
 
   // The rest is in the order that the cars drove. A stopped commuter keeps its cause.
   commuted = spread(shown, cars, moving_commuters(before))
-  driven = spread(commuted, cars, may_queue)
+  holders = List.filled_by(racer_count, racer => from_holder(racer, commuted, cars))
+  driven = List.filled_by(cars.size, i => if i >= racer_count {
+    commuted[i]
+  } else if may_queue[i] {
+    holders[i] else brought[i]
+  } else {
+    brought[i]
+  })
 
   // Each pass keeps what the one before it had. These steps keep the search short.
   prove are_known(commuted, @links, turn.moves, number)
@@ -172,20 +188,28 @@ pub fn Blame.follow(edit self, turn: Turn) -> List<Cause?> {
   }
 
   self = Blame { road: turn.road, turn: number, links: for_slow_cars(driven, cars) }
-  List.filled_by(racer_count, racer => from_holder(racer, commuted, cars)?.cause)
+  holders.map(holder => holder?.cause)
 }
 
-// Gives each car the cause of what it does in this turn, or else the one that it had.
-fn Blame.brought_to(self, turn: Turn) -> List<Link?> {
+// Gives each car the cause that it had, at the place that it drives to in this turn.
+fn Blame.kept_in(self, turn: Turn) -> List<Link?> {
   proved require turn.road.cars.size == @links.size
 
   List.filled_by(@links.size, i => {
+    @links[i].map(link => Link { ..link, place: link.place + turn.road.cars[i].speed })
+  })
+}
+
+// Gives each car the cause of what it does in this turn, or else the one that it kept.
+fn Blame.brought_to(self, turn: Turn, kept: [Link?]) -> List<Link?> {
+  proved require turn.road.cars.size == @links.size == kept.size
+
+  List.filled_by(@links.size, i => {
     now = turn.road.cars[i]
-    kept = @links[i].map(link => Link { ..link, place: link.place + now.speed })
-    if i < racer_count and act_of(i, turn.moves[i], @road.cars[i], now, kept) is some(act) {
+    if i < racer_count and act_of(i, turn.moves[i], @road.cars[i], now, kept[i]) is some(act) {
       Link { cause: Cause { author: i, act, turn: @turn + 1, lane: now.lane }, place: 0 }
     } else {
-      kept
+      kept[i]
     }
   })
 }
@@ -220,10 +244,25 @@ fn answers_for_move(racer: Racer, before: [Car], cars: [Car]) -> Bool {
     return before[ahead].speed > 0 or cars[ahead].speed > 0
   }
 
-  if not cars[racer].is_braking { return false }
+  stops_commuter(racer, before, cars)
+}
+
+// Says whether a car's move can hold up the car behind it in the same turn.
+fn is_felt_at_once(position: Size, before: [Car], cars: [Car]) -> Bool {
+  proved require position < cars.size == before.size
+
+  cars[position].lane != before[position].lane or stops_commuter(position, before, cars)
+}
+
+// Says whether a car's brake lights stopped a commuter who had room to go on.
+fn stops_commuter(position: Size, before: [Car], cars: [Car]) -> Bool {
+  proved require position < cars.size == before.size
+
+  if not cars[position].is_braking { return false }
   for i in racer_count..cars.size {
-    is_stopped_short = cars[i].is_held and cars[i].speed == 0 and cars[i].gap_to(before[racer]) > 0
-    if is_stopped_short and next_in_lane(i, cars) == racer { return true }
+    is_stopped_short =
+      cars[i].is_held and cars[i].speed == 0 and cars[i].gap_to(before[position]) > 0
+    if is_stopped_short and next_in_lane(i, cars) == position { return true }
   }
 
   false

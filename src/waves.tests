@@ -156,6 +156,34 @@ test "a brake or a dawdle is blamed at once only for a car that it made a differ
   }
 }
 
+// Returns what each car is put down to after one more turn, and what held each racer up in it.
+fn causes_after(take blame: Blame, moves: Moves) -> (List<Cause?>, List<Cause?>) {
+  holders = blame.follow(Turn { moves, road: blame.road.after(moves) })
+  (List.filled_by(blame.road.cars.size, i => blame.cause_of(i)), holders)
+}
+
+test "a move that leaves the traffic as speeding up would have shifts no blame" (
+  seed: u32,
+  calm: u8,
+) {
+  for (history, _) in random_races(seed, calm) {
+    var blame = Blame(history.start)
+    for turn in history.turns {
+      for racer in 0..4 {
+        var moves = copy turn.moves
+        moves[racer] = :faster
+        if moves == turn.moves or traffic(blame.road.after(moves)) != traffic(turn.road) {
+          continue
+        }
+
+        expect causes_after(blame, moves) == causes_after(blame, turn.moves)
+      }
+
+      _ = blame.follow(turn)
+    }
+  }
+}
+
 // Says whether a racer has just changed lane, and ended up right behind a car that was standing
 // still and hasn't moved off.
 fn has_joined_queue(history: Timeline, turn: Size, racer: Racer) -> Bool {
