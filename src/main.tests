@@ -128,6 +128,14 @@ test "a brake isn't charged for a rival who cuts in too close behind it" with sc
   })
 }
 
+test "a rival who cuts in behind a wave's moving car is caught once" with scenarios {
+  with_game(() => {
+    lines = run_command("--seed 3", input: "hbsfflf\n").stdout.lines()
+    expect lines.count(line => line.starts_with("  Cy ran into your wave 2,")) == 1
+    expect lines.has("    2  You braked         2  inner      6             2  Bo, Cy")
+  })
+}
+
 test "a race is as many laps as were asked for, or else three" with scenarios {
   with_game(() => {
     (option, laps) = each(("", 3), ("--laps 1", 1), ("--laps 4", 4))
