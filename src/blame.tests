@@ -134,11 +134,19 @@ test "each stopped commuter is put down to the act that the model traces it to" 
   }
 }
 
+// A catch counts once, until the racer is back at 3, takes on another wave, or does something new
+// to be blamed for while that wave isn't holding it.
+fn has_left(race: Replay, turn: Int, racer: Int, wave: Cause) -> Bool {
+  step = race[turn - 1][racer]
+  takes_on_another = inherited(race, turn, racer) is some(other) and other != wave
+  does_something_new = step.act is not none and brought(race, turn, racer) == step.act
+  step.speed >= 3 or takes_on_another or (does_something_new and holder(race, turn, racer) != wave)
+}
+
 test "a wave's catches are the times that one of its cars held up a racer" (seed: u32, calm: u8) {
   for (history, waves) in random_races(seed, calm) {
     race = replay(history)
     for wave in waves {
-      // A racer is counted once, for as long as it stays below 3 on account of this wave.
       var expected = List<Catch>(), is_counted = [false; 4]
       for turn in wave.first_turn()..=race.size {
         for racer in 0..4 {
@@ -148,11 +156,7 @@ test "a wave's catches are the times that one of its cars held up a racer" (seed
             is_counted[racer] = true
           }
 
-          if is_counted[racer] {
-            is_counted[racer] = step.speed < 3
-              and (holder(race, turn, racer) == wave.cause
-                or blamed(race, turn, racer) == wave.cause)
-          }
+          if has_left(race, turn, racer, wave.cause) { is_counted[racer] = false }
         }
       }
 
