@@ -71,7 +71,8 @@
 - A stopped commuter stays in the wave that stopped it until it moves, whoever acts ahead of it.
 - A racer is caught in a wave when one of its cars holds the racer below speed 3. That counts
   once, until the racer is back at 3, takes on another wave, or does something new to be blamed for
-  while that wave isn't holding it.
+  while that wave isn't holding it. Being held up by another move counts as taking on another wave,
+  even if that move has stopped no commuter yet.
 - "Squares back" is how far behind its first stop a wave has stopped a commuter. An author who
   crawls on below 3 and stops more of them farther ahead adds to the wave, but not to that figure.
 - A racer who drives fewer than 3 squares in a turn loses the difference. Those squares are charged

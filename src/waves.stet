@@ -138,9 +138,10 @@ pub fn Tracer.follow(edit self, turn: Turn) {
 
     if holders[racer] is some(cause) { @note_catch(cause, racer, cars[racer].square) }
 
-    // A wave can still be holding a racer who is blamed for a move of its own.
-    latest = @caught_in[racer]
-    if latest != holders[racer] and latest != @blame.cause_of(racer) { @caught_in[racer] = none }
+    // A racer stays in a wave while that holds it, or while it's slow for no new reason.
+    is_slow_as_before =
+      holders[racer] is none and @blame.cause_of(racer) is some(own) and own.turn < @blame.turn
+    if holders[racer] != @caught_in[racer] and not is_slow_as_before { @caught_in[racer] = none }
   }
 }
 
