@@ -285,3 +285,39 @@ test "the title doesn't count sixteen commuters" with scenarios {
 test "heavy traffic that flows keeps the nudges that it drew" with scenarios {
   expect_transcript("--seed 5 --laps 1 --commuters 18", "bf\n", "eighteen_commuters.txt")
 }
+
+test "the rivals pull out from behind a parked player on an empty road" with scenarios {
+  expect_transcript(
+    "--seed 1 --commuters 0",
+    "sssllhhhhhhhhhhhhhhhhhhhhhhhhhhhhhhhhhhhhh\n",
+    "parked_on_empty_road.txt",
+  )
+}
+
+test "two rivals pull out of a parked player's queue together" with scenarios {
+  expect_transcript("--seed 60 --commuters 8", "sfshshfflfssssssss\n", "parked_in_traffic.txt")
+}
+
+test "holding for one turn in a jam leaves it its starter's" with scenarios {
+  expect_transcript("--seed 81", "fhfffffh\n", "holding_in_a_jam.txt")
+}
+
+test "braking for one turn in a jam leaves it its starter's" with scenarios {
+  expect_transcript("--seed 81", "fhfffffb\n", "braking_in_a_jam.txt")
+}
+
+test "a jam stays its starter's after the racer who waited in it drives off" with scenarios {
+  expect_transcript("--seed 66", "fhhfflfffhffff\n", "jam_outlasts_a_wait.txt")
+}
+
+test "a rival who cuts in behind the player's brake pays for it" with scenarios {
+  expect_transcript("--seed 43", "bllblffbffffffb\n", "rival_cuts_in_behind_brake.txt")
+}
+
+test "a player who cuts in behind a rival's brake pays for it" with scenarios {
+  expect_transcript("--seed 52 --laps 2", "fblbflfffl\n", "player_cuts_in_behind_brake.txt")
+}
+
+test "the news and the chart count one catch once" with scenarios {
+  expect_transcript("--seed 3", "hbsfflf\n", "caught_once.txt")
+}
