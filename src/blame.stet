@@ -127,48 +127,68 @@ pub fn Blame.follow(edit self, turn: Turn) -> List<Cause?> {
   may_queue =
     List.filled_by(cars.size, i => i < racer_count and not answers_for_move(i, before, cars))
 
-  // Each car shows the one behind it what was slowing it already, unless its move is felt at once.
-  var shown = List.filled_by(cars.size, i => if is_felt_at_once(i, before, cars) {
-    brought[i]
-  } else {
-    kept[i]
-  })
+  prove before.size == cars.size == kept.size == brought.size
+  prove every i in racer_count..cars.size {
+    cars[i].lane == before[i].lane and not cars[i].is_braking
+  }
+
+  prove every i in 0..cars.size { kept[i]?.cause == @links[i]?.cause }
+  prove every i in 0..cars.size {
+    if before[i].speed < cruising_speed { kept[i] is not none }
+  }
+
+  prove every i in 0..cars.size {
+    if before[i].speed < cruising_speed or cars[i].is_braking or cars[i].lane != before[i].lane {
+      brought[i] is not none
+    }
+  }
+
+  prove every i in 0..cars.size {
+    if is_new_slowing(brought[i]?.cause, number) { brought[i]?.cause.author == i }
+  }
+
+  prove are_known(brought, @links, turn.moves, number)
+  prove are_within(brought, @turn * max_drift + ring_size)
 
   // A racer who joins a queue passes on its cause, rather than start a new wave. That takes a pass
   // for each racer, since they may all stand nose to tail.
-  spec unqueued = shown
+  var shown = shown_behind(kept, brought, before, cars)
   for pass in 0..racer_count {
     invariant are_within(shown, @turn * max_drift + (pass + 1) * ring_size)
     invariant shown.size == cars.size
     invariant every i in racer_count..cars.size { shown[i] == kept[i] }
     invariant are_known(shown, @links, turn.moves, number)
+    invariant every each in shown { not is_new_slowing(each?.cause, number) }
     invariant every i in 0..cars.size {
-      if unqueued[i] is not none { shown[i] is not none }
+      if before[i].speed < cruising_speed or cars[i].lane != before[i].lane { shown[i] is not none }
     }
 
     shown = spread(shown, cars, may_queue)
   }
 
-  // The rest is in the order that the cars drove. A stopped commuter keeps its cause.
-  commuted = spread(shown, cars, moving_commuters(before))
-  holders = List.filled_by(racer_count, racer => from_holder(racer, commuted, cars))
-  driven = List.filled_by(cars.size, i => if i >= racer_count {
-    commuted[i]
-  } else if may_queue[i] {
-    holders[i] else brought[i]
-  } else {
-    brought[i]
-  })
+  // The rest is in the order that the cars drove.
+  commuted = after_commuters(shown, brought, before, cars)
+  prove are_within(commuted, @turn * max_drift + 6 * ring_size)
+  driven = after_racers(commuted, brought, cars, may_queue)
 
   // Each pass keeps what the one before it had. These steps keep the search short.
   prove are_known(commuted, @links, turn.moves, number)
   prove are_known(driven, @links, turn.moves, number)
-  prove are_within(commuted, @turn * max_drift + 6 * ring_size)
   prove are_within(driven, number * max_drift)
 
   // A slow car was slow before, and so had a cause, or else it has just been given one.
+  prove every i in racer_count..cars.size {
+    if is_stopped_short(i, before, cars) { from_holder(i, brought, cars) is not none }
+  }
+
   prove every i in 0..cars.size {
-    if cars[i].speed < cruising_speed and before[i].speed < cruising_speed { shown[i] is not none }
+    if shown[i] is not none { commuted[i] is not none }
+  }
+
+  prove every i in racer_count..cars.size {
+    if before[i].speed == 0 {
+      driven[i]?.cause == @links[i]?.cause and cars[i].speed < cruising_speed
+    }
   }
 
   prove every i in racer_count..cars.size {
@@ -187,13 +207,20 @@ pub fn Blame.follow(edit self, turn: Turn) -> List<Cause?> {
     slowing_has_a_reason(@road, turn.moves, cars, i, next_in_lane(i, cars))
   }
 
+  prove every i in 0..cars.size {
+    if is_new_slowing(commuted[i]?.cause, number) {
+      is_stopped_by(commuted[i]?.cause.author, i, before, cars)
+    }
+  }
+
   self = Blame { road: turn.road, turn: number, links: for_slow_cars(driven, cars) }
-  holders.map(holder => holder?.cause)
+  List.filled_by(racer_count, racer => from_holder(racer, commuted, cars)?.cause)
 }
 
 // Gives each car the cause that it had, at the place that it drives to in this turn.
 fn Blame.kept_in(self, turn: Turn) -> List<Link?> {
   proved require turn.road.cars.size == @links.size
+  claim result.size == @links.size
 
   List.filled_by(@links.size, i => {
     @links[i].map(link => Link { ..link, place: link.place + turn.road.cars[i].speed })
@@ -203,6 +230,7 @@ fn Blame.kept_in(self, turn: Turn) -> List<Link?> {
 // Gives each car the cause of what it does in this turn, or else the one that it kept.
 fn Blame.brought_to(self, turn: Turn, kept: [Link?]) -> List<Link?> {
   proved require turn.road.cars.size == @links.size == kept.size
+  claim result.size == @links.size
 
   List.filled_by(@links.size, i => {
     now = turn.road.cars[i]
@@ -214,8 +242,47 @@ fn Blame.brought_to(self, turn: Turn, kept: [Link?]) -> List<Link?> {
   })
 }
 
-fn moving_commuters(cars: [Car]) -> List<Bool> {
-  List.filled_by(cars.size, i => i >= racer_count and cars[i].speed > 0)
+// Each car shows the one behind it what was slowing it already, unless it has just cut in.
+fn shown_behind(kept: [Link?], brought: [Link?], before: [Car], cars: [Car]) -> List<Link?> {
+  proved require kept.size == brought.size == before.size == cars.size
+
+  List.filled_by(cars.size, i => if cars[i].lane == before[i].lane { kept[i] } else { brought[i] })
+}
+
+// A stopped commuter keeps its cause. A moving one takes the brake that stops it, or else what the
+// car that holds it up is showing.
+fn after_commuters(shown: [Link?], brought: [Link?], before: [Car], cars: [Car]) -> List<Link?> {
+  proved require shown.size == brought.size == before.size == cars.size
+    and are_within(shown, max_turns * max_drift)
+    and are_within(brought, max_turns * max_drift)
+  claim result.size == cars.size
+
+  List.filled_by(cars.size, i => if i < racer_count or before[i].speed == 0 {
+    shown[i]
+  } else if is_stopped_short(i, before, cars) {
+    from_holder(i, brought, cars)
+  } else {
+    from_holder(i, shown, cars) else shown[i]
+  })
+}
+
+// A racer takes the cause of the queue that holds it up, or else the one that it brought.
+fn after_racers(
+  commuted: [Link?],
+  brought: [Link?],
+  cars: [Car],
+  may_queue: [Bool],
+) -> List<Link?> {
+  proved require commuted.size == brought.size == cars.size == may_queue.size
+    and are_within(commuted, max_turns * max_drift)
+
+  List.filled_by(cars.size, i => if i >= racer_count {
+    commuted[i]
+  } else if may_queue[i] {
+    from_holder(i, commuted, cars) else brought[i]
+  } else {
+    brought[i]
+  })
 }
 
 fn for_slow_cars(links: [Link?], cars: [Car]) -> List<Link?> {
@@ -244,28 +311,19 @@ fn answers_for_move(racer: Racer, before: [Car], cars: [Car]) -> Bool {
     return before[ahead].speed > 0 or cars[ahead].speed > 0
   }
 
-  stops_commuter(racer, before, cars)
-}
-
-// Says whether a car's move can hold up the car behind it in the same turn.
-fn is_felt_at_once(position: Size, before: [Car], cars: [Car]) -> Bool {
-  proved require position < cars.size == before.size
-
-  cars[position].lane != before[position].lane or stops_commuter(position, before, cars)
-}
-
-// Says whether a car's brake lights stopped a commuter who had room to go on.
-fn stops_commuter(position: Size, before: [Car], cars: [Car]) -> Bool {
-  proved require position < cars.size == before.size
-
-  if not cars[position].is_braking { return false }
   for i in racer_count..cars.size {
-    is_stopped_short =
-      cars[i].is_held and cars[i].speed == 0 and cars[i].gap_to(before[position]) > 0
-    if is_stopped_short and next_in_lane(i, cars) == position { return true }
+    if is_stopped_short(i, before, cars) and next_in_lane(i, cars) == racer { return true }
   }
 
   false
+}
+
+// Says whether a commuter had room to go on, but was stopped by the brake lights ahead of it.
+fn is_stopped_short(commuter: Size, before: [Car], cars: [Car]) -> Bool {
+  proved require commuter < cars.size == before.size
+
+  (own, ahead) = (cars[commuter], next_in_lane(commuter, cars))
+  own.is_held and own.speed == 0 and cars[ahead].is_braking and own.gap_to(before[ahead]) > 0
 }
 
 // Gives each chosen car that was held up the cause of the car ahead, if that has one.

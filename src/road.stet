@@ -187,8 +187,8 @@ pub proof fn undisturbed_traffic_never_jams(road: Road, moves: Moves) {
 }
 
 // A car drops below cruising speed only if it's a racer who did something, or if it's held up by
-// the next car in its lane. That car was slow already, or is a racer who braked or cut in, or is a
-// commuter who has just slowed in front of a racer.
+// the next car in its lane. That car was slow already, or has cut in, or is a commuter who has just
+// slowed in front of a racer. Or else its brake lights have stopped a commuter who had room.
 pub proof fn slowing_has_a_reason(road: Road, moves: Moves, now: [Car], slowed: Size, next: Size) {
   require have_headway(road.cars), now == road.after(moves).cars
   require slowed < now.size, next < now.size
@@ -200,8 +200,12 @@ pub proof fn slowing_has_a_reason(road: Road, moves: Moves, now: [Car], slowed: 
     or (slowed < racer_count and moves[slowed] == :slower and not now[slowed].is_held)
     or (now[slowed].is_held
       and (road.cars[next].speed < cruising_speed
-        or brakes_or_cuts_in(road, moves, now, next)
-        or (slowed < racer_count <= next and now[next].speed < cruising_speed)))
+        or now[next].lane != road.cars[next].lane
+        or (slowed < racer_count <= next and now[next].speed < cruising_speed)
+        or (next < racer_count <= slowed
+          and moves[next] == :brake
+          and now[slowed].speed == 0
+          and road.cars[slowed].gap_to(road.cars[next]) > 0)))
 
   // Cars keep their order, so the next car is the one that was next when this one drove.
   spec seen = steer(road.cars, moves)
