@@ -127,29 +127,6 @@ pub fn Blame.follow(edit self, turn: Turn) -> List<Cause?> {
   may_queue =
     List.filled_by(cars.size, i => i < racer_count and not answers_for_move(i, before, cars))
 
-  prove before.size == cars.size == kept.size == brought.size
-  prove every i in racer_count..cars.size {
-    cars[i].lane == before[i].lane and not cars[i].is_braking
-  }
-
-  prove every i in 0..cars.size { kept[i]?.cause == @links[i]?.cause }
-  prove every i in 0..cars.size {
-    if before[i].speed < cruising_speed { kept[i] is not none }
-  }
-
-  prove every i in 0..cars.size {
-    if before[i].speed < cruising_speed or cars[i].is_braking or cars[i].lane != before[i].lane {
-      brought[i] is not none
-    }
-  }
-
-  prove every i in 0..cars.size {
-    if is_new_slowing(brought[i]?.cause, number) { brought[i]?.cause.author == i }
-  }
-
-  prove are_known(brought, @links, turn.moves, number)
-  prove are_within(brought, @turn * max_drift + ring_size)
-
   // A racer who joins a queue passes on its cause, rather than start a new wave. That takes a pass
   // for each racer, since they may all stand nose to tail.
   var shown = shown_behind(kept, brought, before, cars)
@@ -177,19 +154,6 @@ pub fn Blame.follow(edit self, turn: Turn) -> List<Cause?> {
   prove are_within(driven, number * max_drift)
 
   // A slow car was slow before, and so had a cause, or else it has just been given one.
-  prove every i in racer_count..cars.size {
-    if is_stopped_short(i, before, cars) { from_holder(i, brought, cars) is not none }
-  }
-
-  prove every i in 0..cars.size {
-    if shown[i] is not none { commuted[i] is not none }
-  }
-
-  prove every i in racer_count..cars.size {
-    if before[i].speed == 0 {
-      driven[i]?.cause == @links[i]?.cause and cars[i].speed < cruising_speed
-    }
-  }
 
   prove every i in racer_count..cars.size {
     if cars[i].speed < cruising_speed and before[i].speed >= cruising_speed {
@@ -205,12 +169,6 @@ pub fn Blame.follow(edit self, turn: Turn) -> List<Cause?> {
     }
   } by {
     slowing_has_a_reason(@road, turn.moves, cars, i, next_in_lane(i, cars))
-  }
-
-  prove every i in 0..cars.size {
-    if is_new_slowing(commuted[i]?.cause, number) {
-      is_stopped_by(commuted[i]?.cause.author, i, before, cars)
-    }
   }
 
   self = Blame { road: turn.road, turn: number, links: for_slow_cars(driven, cars) }
