@@ -154,7 +154,6 @@ pub fn Blame.follow(edit self, turn: Turn) -> List<Cause?> {
   prove are_within(driven, number * max_drift)
 
   // A slow car was slow before, and so had a cause, or else it has just been given one.
-
   prove every i in racer_count..cars.size {
     if cars[i].speed < cruising_speed and before[i].speed >= cruising_speed {
       commuted[i] is not none
