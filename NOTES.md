@@ -1,11 +1,10 @@
 # Notes
 
 ## Open questions
-- From 17 commuters up, the seed's nudges can leave fewer than 3 empty squares between two of them.
-  The one behind would slow on turn 1 with no racer to blame, and could cost a racer squares that no
-  move is charged for, against rules 5 and 9. So on just those roads the one in front starts farther
-  on, as the first two of the other rules say. Is that the way you want it settled? The alternative
-  is to allow jams that have no author.
+- Your lights stop a commuter, and a racer runs into that commuter on the same turn. You said that a
+  brake is blamed at once for no car but the commuter. But the brake did hold that racer up, and it
+  may have only sped up, which would leave its lost squares with no move to charge, against rule 9.
+  So it's still put down to the brake. Is that what you meant?
 
 ## Rules that must always hold
 1. No two cars are ever on the same square, and no car passes through another.
@@ -33,7 +32,8 @@
   its place 30 × j ÷ (k + 1) squares ahead of the racer, rounded down. The seed nudges each by up to
   one square, in order of place from the left of the drawn road, with the inner lane first on a tie.
 - A commuter whose nudge would leave fewer than 3 empty squares for the commuter behind it starts
-  just far enough on to leave 3. It's still within one square of its place.
+  just far enough on to leave 3, so every jam has an author. It's still within one square of its
+  place.
 - The title gives the count of commuters, unless it's 16.
 - In a turn, the racers steer, then the commuters drive, and then the racers drive. So a racer can
   use room that a commuter has just left, but not room that another racer is leaving.
@@ -51,7 +51,8 @@
 - `look` draws 5 turns, or the whole plan if that's longer, and then lists 20 more turns' waves.
 - A computer driver takes a win that it forecasts for this turn, however spiteful it is. It guesses
   the others' moves as `look` does, so it can still be surprised at the line.
-- A computer driver who is stopped always moves off once there's room.
+- A computer driver who is stopped has to move off only if it has room at the start of the turn. It
+  may sit out a turn in which the commuter ahead leaves.
 - The player is parked after driving no square in each of the last five turns, if each of them ended
   with the square ahead empty. A rival in the player's lane, at speed 0 with no room ahead, then
   chooses `lane` if the square beside it and the one ahead of that are both empty, unless it sees a
@@ -62,10 +63,11 @@
   while it has no room to go faster. But a brake is always its own act if the lights stop a commuter
   who had room, and so is a cut-in, unless the car ahead was standing still and stays so.
 - On the turn that it's made, a brake or a dawdle is blamed for no other car, except a commuter who
-  had room and was stopped by its lights, and so for a racer who runs into that commuter. Any other
-  car that the racer holds up on that turn is put down to the queue that's holding the racer, or else
-  to what slowed the racer before. If there's neither, the held car is charged by rules 2 and 3 of
-  the costs. This goes for waves, catches and costs alike, but not for the racer's own lost squares.
+  had room and was stopped by its lights, and a racer who runs into that commuter. Any other car
+  that the racer holds up on that turn is put down to the queue that's holding the racer, or else to
+  what slowed the racer before. If there's neither, the held car is charged by rules 2 and 3 of the
+  costs. This goes for waves, catches and costs alike, but not for the racer's own lost squares.
+  From the next turn on, the move can be blamed for any car that the racer holds up.
 - A racer passes on what had slowed the commuter ahead before this turn. What slows that commuter in
   this turn reaches the racer at once, and the cars behind the racer a turn later.
 - A stopped commuter stays in the wave that stopped it until it moves, whoever acts ahead of it.
@@ -75,6 +77,7 @@
   even if that move has stopped no commuter yet.
 - "Squares back" is how far behind its first stop a wave has stopped a commuter. An author who
   crawls on below 3 and stops more of them farther ahead adds to the wave, but not to that figure.
+- In the chart, a wave's capital may cover a `*`. The table still counts that catch.
 - A racer who drives fewer than 3 squares in a turn loses the difference. Those squares are charged
   to one move, by the first rule that fits:
   1. If the car ahead leaves the racer no room to go faster, and is itself put down to a move, that
