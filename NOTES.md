@@ -1,11 +1,5 @@
 # Notes
 
-## Open questions
-- Your lights stop a commuter, and a racer runs into that commuter on the same turn. You said that a
-  brake is blamed at once for no car but the commuter. But the brake did hold that racer up, and it
-  may have only sped up, which would leave its lost squares with no move to charge, against rule 9.
-  So it's still put down to the brake. Is that what you meant?
-
 ## Rules that must always hold
 1. No two cars are ever on the same square, and no car passes through another.
 2. No car enters or leaves the road, and each moves just as far as its speed says.
