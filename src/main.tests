@@ -321,3 +321,44 @@ test "a player who cuts in behind a rival's brake pays for it" with scenarios {
 test "the news and the chart count one catch once" with scenarios {
   expect_transcript("--seed 3", "hbsfflf\n", "caught_once.txt")
 }
+
+test "a racer who runs into the commuter that a brake has just stopped is put down to that brake"
+    with scenarios {
+  expect_transcript("--seed 5", "bflfb\n", "caught_as_lights_stop_commuter.txt")
+}
+
+test "the player's wave meets the player a lap later" with scenarios {
+  expect_transcript("--seed 7", "fbffflfflfffff\n", "own_wave_a_lap_later.txt")
+}
+
+test "a wave's capital may cover a catch, which the table still counts" with scenarios {
+  expect_transcript("--seed 127", "flffffffffll\n", "capital_over_a_catch.txt")
+}
+
+test "a stopped rival may sit out the turn in which the commuter ahead leaves" with scenarios {
+  expect_transcript("--seed 134", "lffbffff\n", "rival_sits_out_a_turn.txt")
+}
+
+test "nudges give way in heavy traffic" with scenarios {
+  expect_transcript("--seed 7 --commuters 24", "hhh\n", "nudges_give_way.txt")
+}
+
+test "a long look draws the whole plan, and stops at the finish" with scenarios {
+  expect_transcript("--seed 7 --laps 1", "look bfflfff\n", "look_to_the_finish.txt")
+}
+
+test "capitals, spaces and short forms are understood, and a slip makes no move" with scenarios {
+  expect_transcript(
+    "--seed 2",
+    " Brake  FF\n\nffx\nlook x\n?\nlane\nq\nf\n",
+    "loosely_typed_lines.txt",
+  )
+}
+
+test "a race of no laps is refused by name" with scenarios {
+  with_game(() => {
+    refusal = run_command("--seed 7 --laps 0")
+    expect refusal.exit_code == 2 and refusal.stdout == ""
+    expect refusal.stderr.contains("laps")
+  })
+}
