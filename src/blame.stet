@@ -4,6 +4,8 @@
 // Every car that's below cruising speed carries a cause. A racer gets a new one by braking, cutting
 // in or dawdling, and a car that's held up takes the cause of the car ahead. But the cars behind a
 // racer go by where it began the turn, so only a cut-in and brake lights can affect them at once.
+part proofs/blame
+
 import ./car { Car, Lane, cruising_speed, ring_size }
 import ./road { Move, Moves, Racer, Road, have_headway, racer_count, slowing_has_a_reason }
 import ./timeline { Turn }
@@ -53,6 +55,33 @@ spec fn is_stopped_by(racer: Racer?, position: Size, before: [Car], cars: [Car])
     and cars[position].gap_to(before[braker]) > 0
 }
 
+// In its own turn, a brake or a dawdle is blamed for no commuter but one that its lights stopped,
+// and for no other racer but one that runs into that commuter.
+spec fn blames_only_behind_lights(
+  links: [Link?],
+  held_up_by: [Cause?],
+  before: [Car],
+  cars: [Car],
+  turn: Int,
+) -> Bool {
+  links.size == cars.size >= held_up_by.size == racer_count
+    and (every i in racer_count..links.size {
+      if is_new_slowing(links[i]?.cause, turn) {
+        is_stopped_by(links[i]?.cause.author, i, before, cars)
+      }
+    })
+    and (every racer, cause in held_up_by {
+      if is_new_slowing(cause, turn) {
+        is_stopped_by(cause?.author, next_in_lane(racer, cars), before, cars)
+      }
+    })
+    and every racer in 0..racer_count {
+      if is_new_slowing(links[racer]?.cause, turn) {
+        links[racer]?.cause.author == racer or links[racer]?.cause == held_up_by[racer]
+      }
+    }
+}
+
 pub type Blame { pub readonly road: Road, pub readonly turn: TurnCount = 0, links: List<Link?> }
   claim have_headway(@road.cars)
   claim @links.size == @road.cars.size
@@ -84,12 +113,12 @@ pub fn Blame.cause_of(self, position: Size) -> Cause? {
   @links[position]?.cause
 }
 
-// Returns, for each racer who was held up in this turn, the cause of the car that held it.
+// Follows one turn. Returns, for each racer who was held up in it, the cause of the car ahead.
 pub fn Blame.follow(edit self, turn: Turn) -> List<Cause?> {
   proved require turn.road == @road.after(turn.moves) and @turn < max_turns
   claim @road == turn.road and @turn == old @turn + 1 and result.size == racer_count
-  claim every racer, holder in result {
-    if holder is not none { turn.road.cars[racer].speed < cruising_speed }
+  claim every racer, cause in result {
+    if cause is not none { turn.road.cars[racer].speed < cruising_speed }
   }
 
   // A commuter that had stopped keeps its cause, whatever happens ahead of it.
@@ -99,211 +128,164 @@ pub fn Blame.follow(edit self, turn: Turn) -> List<Cause?> {
 
   // Causes are only handed on, apart from those of racers who did more than speed up in this turn.
   claim are_known(@links, old @links, turn.moves, @turn)
+  claim blames_only_behind_lights(@links, result, (old @road).cars, @road.cars, @turn)
 
-  // In its own turn, a brake or a dawdle is blamed for no commuter but one that its lights stopped,
-  // and for no other racer but one that runs into that commuter.
-  claim every i in racer_count..@links.size {
-    if is_new_slowing(@links[i]?.cause, @turn) {
-      is_stopped_by(@links[i]?.cause.author, i, (old @road).cars, @road.cars)
-    }
-  }
+  // The causes are handed on in the order that the road plays the turn.
+  handover = Handover { earlier: self, turn }
+  var links = handover.after_steering()
+  links = handover.after_queueing(links)
+  links = handover.after_commuters(links)
+  held_up_by = List.filled_by(racer_count, racer => handover.from_car_ahead(racer, links)?.cause)
+  links = handover.after_racers(links)
 
-  claim every racer, holder in result {
-    if is_new_slowing(holder, @turn) {
-      is_stopped_by(holder?.author, next_in_lane(racer, @road.cars), (old @road).cars, @road.cars)
-    }
-  }
+  self = Blame { road: turn.road, turn: handover.number(), links }
+  held_up_by
+}
 
-  claim every racer in 0..racer_count {
-    if is_new_slowing(@links[racer]?.cause, @turn) {
-      @links[racer]?.cause.author == racer or @links[racer]?.cause == result[racer]
-    }
-  }
+// One turn, and the blame as it stood before it. Each of its four steps returns a link for every
+// car.
+type Handover { earlier: read Blame, turn: read Turn }
+  claim @turn.road == @earlier.road.after(@turn.moves) and @earlier.turn < max_turns
 
-  number = @turn + 1
-  (before, cars) = (@road.cars[..], turn.road.cars[..])
-  kept = @kept_in(turn)
-  brought = @brought_to(turn, kept)
-  may_queue =
-    List.filled_by(cars.size, i => i < racer_count and not answers_for_move(i, before, cars))
+fn Handover.before(self) -> [Car] { @earlier.road.cars }
+fn Handover.now(self) -> [Car] { @turn.road.cars }
+fn Handover.number(self) -> TurnCount { @earlier.turn + 1 }
 
-  // A racer who joins a queue passes on its cause, rather than start a new wave. That takes a pass
-  // for each racer, since they may all stand nose to tail.
-  var shown = shown_behind(kept, brought, before, cars)
+// 1. The racers steer. One who cuts in is in the way at once, and every other car carries on with
+// the cause that it had.
+fn Handover.after_steering(self) -> List<Link?> {
+  claim @are_sound(result, 1) and @are_ready_to_drive(result)
+
+  List.filled_by(@now().size, i => if @has_cut_in(i) { @own_act(i) } else { @carried_on(i) })
+}
+
+// 2. A racer in a queue passes on its cause, rather than start a new wave. That takes a pass for
+// each racer, since they may all stand nose to tail.
+fn Handover.after_queueing(self, take links: List<Link?>) -> List<Link?> {
+  proved require @are_sound(links, 1) and @are_ready_to_drive(links)
+  claim @are_sound(result, 5) and @are_ready_to_drive(result)
+
   for pass in 0..racer_count {
-    invariant are_within(shown, @turn * max_drift + (pass + 1) * ring_size)
-    invariant shown.size == cars.size
-    invariant every i in racer_count..cars.size { shown[i] == kept[i] }
-    invariant are_known(shown, @links, turn.moves, number)
-    invariant every each in shown { not is_new_slowing(each?.cause, number) }
-    invariant every i in 0..cars.size {
-      if before[i].speed < cruising_speed or cars[i].lane != before[i].lane { shown[i] is not none }
-    }
+    invariant @are_sound(links, 1 + pass) and @are_ready_to_drive(links)
 
-    shown = spread(shown, cars, may_queue)
+    links = List.filled_by(links.size, i => @from_queue(i, links) else links[i])
   }
 
-  // The rest is in the order that the cars drove.
-  commuted = after_commuters(shown, brought, before, cars)
-  prove are_within(commuted, @turn * max_drift + 6 * ring_size)
-  driven = after_racers(commuted, brought, cars, may_queue)
-
-  // Each pass keeps what the one before it had. These steps keep the search short.
-  prove are_known(commuted, @links, turn.moves, number)
-  prove are_known(driven, @links, turn.moves, number)
-  prove are_within(driven, number * max_drift)
-
-  // A slow car was slow before, and so had a cause, or else it has just been given one.
-  prove every i in racer_count..cars.size {
-    if cars[i].speed < cruising_speed and before[i].speed >= cruising_speed {
-      commuted[i] is not none
-    }
-  } by {
-    slowing_has_a_reason(@road, turn.moves, cars, i, next_in_lane(i, cars))
-  }
-
-  prove every i in 0..racer_count {
-    if cars[i].speed < cruising_speed and before[i].speed >= cruising_speed {
-      driven[i] is not none
-    }
-  } by {
-    slowing_has_a_reason(@road, turn.moves, cars, i, next_in_lane(i, cars))
-  }
-
-  self = Blame { road: turn.road, turn: number, links: for_slow_cars(driven, cars) }
-  List.filled_by(racer_count, racer => from_holder(racer, commuted, cars)?.cause)
+  links
 }
 
-// Gives each car the cause that it had, at the place that it drives to in this turn.
-fn Blame.kept_in(self, turn: Turn) -> List<Link?> {
-  proved require turn.road.cars.size == @links.size
-  claim result.size == @links.size
+// 3. The commuters drive. A stopped one keeps its cause. A moving one takes the brake that stops it
+// short, or else the cause of the car that holds it up.
+fn Handover.after_commuters(self, links: [Link?]) -> List<Link?> {
+  proved require @are_sound(links, 5) and @are_ready_to_drive(links)
+  claim @are_sound(result, 6) and @are_ready_for_racers(result)
 
-  List.filled_by(@links.size, i => {
-    @links[i].map(link => Link { ..link, place: link.place + turn.road.cars[i].speed })
-  })
-}
+  proof @commuters_slow_for_a_reason()
 
-// Gives each car the cause of what it does in this turn, or else the one that it kept.
-fn Blame.brought_to(self, turn: Turn, kept: [Link?]) -> List<Link?> {
-  proved require turn.road.cars.size == @links.size == kept.size
-  claim result.size == @links.size
-
-  List.filled_by(@links.size, i => {
-    now = turn.road.cars[i]
-    if i < racer_count and act_of(i, turn.moves[i], @road.cars[i], now, kept[i]) is some(act) {
-      Link { cause: Cause { author: i, act, turn: @turn + 1, lane: now.lane }, place: 0 }
-    } else {
-      kept[i]
-    }
-  })
-}
-
-// Each car shows the one behind it what was slowing it already, unless it has just cut in.
-fn shown_behind(kept: [Link?], brought: [Link?], before: [Car], cars: [Car]) -> List<Link?> {
-  proved require kept.size == brought.size == before.size == cars.size
-
-  List.filled_by(cars.size, i => if cars[i].lane == before[i].lane { kept[i] } else { brought[i] })
-}
-
-// A stopped commuter keeps its cause. A moving one takes the brake that stops it, or else what the
-// car that holds it up is showing.
-fn after_commuters(shown: [Link?], brought: [Link?], before: [Car], cars: [Car]) -> List<Link?> {
-  proved require shown.size == brought.size == before.size == cars.size
-    and are_within(shown, max_turns * max_drift)
-    and are_within(brought, max_turns * max_drift)
-  claim result.size == cars.size
-
-  List.filled_by(cars.size, i => if i < racer_count or before[i].speed == 0 {
-    shown[i]
-  } else if is_stopped_short(i, before, cars) {
-    from_holder(i, brought, cars)
+  List.filled_by(links.size, i => if i < racer_count or @before()[i].speed == 0 {
+    links[i]
+  } else if @stopped_short_by(i) is some(braker) {
+    @own_act(braker).map(link => link.handed_back(@now()[braker], @now()[i]))
   } else {
-    from_holder(i, shown, cars) else shown[i]
+    @from_car_ahead(i, links) else links[i]
   })
 }
 
-// A racer takes the cause of the queue that holds it up, or else the one that it brought.
-fn after_racers(
-  commuted: [Link?],
-  brought: [Link?],
-  cars: [Car],
-  may_queue: [Bool],
-) -> List<Link?> {
-  proved require commuted.size == brought.size == cars.size == may_queue.size
-    and are_within(commuted, max_turns * max_drift)
+// 4. The racers drive. One in a queue takes its cause as it now stands, and any other answers for
+// its own act. That ends the turn, which clears every car that's at cruising speed.
+fn Handover.after_racers(self, links: [Link?]) -> List<Link?> {
+  proved require @are_sound(links, 6) and @are_ready_for_racers(links)
+  claim @are_sound(result, 7) and @are_settled(result, links)
 
-  List.filled_by(cars.size, i => if i >= racer_count {
-    commuted[i]
-  } else if may_queue[i] {
-    from_holder(i, commuted, cars) else brought[i]
+  proof @racers_slow_for_a_reason()
+
+  List.filled_by(links.size, i => if @now()[i].speed < cruising_speed {
+    @from_queue(i, links) else @own_act(i) else links[i]
   } else {
-    brought[i]
+    none
   })
 }
 
-fn for_slow_cars(links: [Link?], cars: [Car]) -> List<Link?> {
-  proved require links.size == cars.size
+// Returns the cause that a car had, at the place that it drives to in this turn.
+fn Handover.carried_on(self, position: Size) -> Link? {
+  proved require position < @now().size
 
-  List.filled_by(cars.size, i => if cars[i].speed < cruising_speed { links[i] } else { none })
+  link = try @earlier.links[position]
+  Link { ..link, place: link.place + @now()[position].speed }
 }
 
-// Says what a racer did in this turn that it could be blamed for.
-fn act_of(racer: Racer, move: Move, before: Car, now: Car, kept: Link?) -> Act? {
+// Returns a new cause, if the car is a racer who did something that it could be blamed for.
+fn Handover.own_act(self, position: Size) -> Link? {
+  author = try Racer.of(position)
+  act = try @act_of(author)
+  Link { cause: Cause { author, act, turn: @number(), lane: @now()[author].lane }, place: 0 }
+}
+
+fn Handover.act_of(self, racer: Racer) -> Act? {
+  (move, now) = (@turn.moves[racer], @now()[racer])
   if move == :brake { return :braking }
-  if now.lane != before.lane { return :cutting_in }
+  if @has_cut_in(racer) { return :cutting_in }
 
   is_dawdling = move != :faster and now.speed < cruising_speed and not now.is_held
-  if is_dawdling and kept?.cause.author != racer { :dawdling } else { none }
+  if is_dawdling and @earlier.cause_of(racer)?.author != racer { :dawdling } else { none }
+}
+
+// Returns the cause of the queue, if the car is a racer who is held up and doesn't answer for a
+// move.
+fn Handover.from_queue(self, position: Size, links: [Link?]) -> Link? {
+  proved require links.size == @now().size and are_within(links, max_turns * max_drift)
+
+  racer = try Racer.of(position)
+  link = try @from_car_ahead(racer, links)
+  if @answers_for_move(racer) { none } else { link }
+}
+
+// Returns the cause of the car ahead, if that has one and held this car below cruising speed.
+fn Handover.from_car_ahead(self, position: Size, links: [Link?]) -> Link? {
+  proved require position < links.size == @now().size and are_within(links, max_turns * max_drift)
+
+  held = @now()[position]
+  if not held.is_held or held.speed >= cruising_speed { return none }
+  ahead = next_in_lane(position, @now())
+  links[ahead].map(link => link.handed_back(@now()[ahead], held))
+}
+
+fn Link.handed_back(self, ahead: Car, behind: Car) -> Link {
+  proved require @place.abs() <= max_turns * max_drift
+
+  Link { ..self, place: @place - behind.gap_to(ahead) - 1 }
 }
 
 // Says whether a racer keeps the blame for its move, even if the car ahead holds it up. A cut-in is
-// its own unless that car is standing still, and a brake is if the lights stopped a commuter who
-// had room to go on.
-fn answers_for_move(racer: Racer, before: [Car], cars: [Car]) -> Bool {
-  proved require racer < cars.size == before.size
-
-  if cars[racer].lane != before[racer].lane {
-    ahead = next_in_lane(racer, cars)
-    return before[ahead].speed > 0 or cars[ahead].speed > 0
+// its own unless that car is standing still, and a brake is if the lights stopped a commuter short.
+fn Handover.answers_for_move(self, racer: Racer) -> Bool {
+  if @has_cut_in(racer) {
+    ahead = next_in_lane(racer, @now())
+    return @before()[ahead].speed > 0 or @now()[ahead].speed > 0
   }
 
-  for i in racer_count..cars.size {
-    if is_stopped_short(i, before, cars) and next_in_lane(i, cars) == racer { return true }
+  if not @now()[racer].is_braking { return false }
+  for commuter in racer_count..@now().size {
+    if @stopped_short_by(commuter) == racer { return true }
   }
 
   false
 }
 
-// Says whether a commuter had room to go on, but was stopped by the brake lights ahead of it.
-fn is_stopped_short(commuter: Size, before: [Car], cars: [Car]) -> Bool {
-  proved require commuter < cars.size == before.size
+// Returns the racer whose brake lights stopped this commuter, if it had room to go on.
+fn Handover.stopped_short_by(self, commuter: Size) -> Racer? {
+  proved require commuter < @now().size
 
-  (own, ahead) = (cars[commuter], next_in_lane(commuter, cars))
-  own.is_held and own.speed == 0 and cars[ahead].is_braking and own.gap_to(before[ahead]) > 0
+  own = @now()[commuter]
+  if not own.is_held or own.speed > 0 { return none }
+  ahead = try Racer.of(next_in_lane(commuter, @now()))
+  if @now()[ahead].is_braking and own.gap_to(@before()[ahead]) > 0 { ahead } else { none }
 }
 
-// Gives each chosen car that was held up the cause of the car ahead, if that has one.
-fn spread(links: [Link?], cars: [Car], is_chosen: [Bool]) -> List<Link?> {
-  proved require links.size == cars.size == is_chosen.size
-    and are_within(links, max_turns * max_drift)
-  claim result.size == links.size
+fn Handover.has_cut_in(self, position: Size) -> Bool {
+  proved require position < @now().size
 
-  List.filled_by(cars.size, i => if is_chosen[i] {
-    from_holder(i, links, cars) else links[i]
-  } else {
-    links[i]
-  })
-}
-
-fn from_holder(position: Size, links: [Link?], cars: [Car]) -> Link? {
-  proved require position < cars.size == links.size and are_within(links, max_turns * max_drift)
-
-  held = cars[position]
-  if not held.is_held or held.speed >= cruising_speed { return none }
-  ahead = next_in_lane(position, cars)
-  link = try links[ahead]
-  Link { ..link, place: link.place - held.gap_to(cars[ahead]) - 1 }
+  @now()[position].lane != @before()[position].lane
 }
 
 fn next_in_lane(position: Size, cars: [Car]) -> Size {
