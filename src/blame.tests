@@ -100,7 +100,7 @@ fn shown(race: Replay, turn: Int, car: Int) -> Cause? {
 
 // The cause of the car that held this one up, if one did. A commuter has driven before a racer
 // does.
-fn holder(race: Replay, turn: Int, car: Int) -> Cause? {
+fn held_up_by(race: Replay, turn: Int, car: Int) -> Cause? {
   step = race[turn - 1][car]
   if not step.is_held_up { return none }
   if car < 4 and step.ahead >= 4 { return blamed(race, turn, step.ahead) }
@@ -108,7 +108,7 @@ fn holder(race: Replay, turn: Int, car: Int) -> Cause? {
 }
 
 fn inherited(race: Replay, turn: Int, car: Int) -> Cause? {
-  if race[turn - 1][car].is_queueing { holder(race, turn, car) } else { none }
+  if race[turn - 1][car].is_queueing { held_up_by(race, turn, car) } else { none }
 }
 
 fn blamed(race: Replay, turn: Int, car: Int) -> Cause? {
@@ -140,7 +140,9 @@ fn has_left(race: Replay, turn: Int, racer: Int, wave: Cause) -> Bool {
   step = race[turn - 1][racer]
   takes_on_another = inherited(race, turn, racer) is some(other) and other != wave
   does_something_new = step.act is not none and brought(race, turn, racer) == step.act
-  step.speed >= 3 or takes_on_another or (does_something_new and holder(race, turn, racer) != wave)
+  step.speed >= 3
+    or takes_on_another
+    or (does_something_new and held_up_by(race, turn, racer) != wave)
 }
 
 test "a wave's catches are the times that one of its cars held up a racer" (seed: u32, calm: u8) {
@@ -151,7 +153,7 @@ test "a wave's catches are the times that one of its cars held up a racer" (seed
       for turn in wave.first_turn()..=race.size {
         for racer in 0..4 {
           step = race[turn - 1][racer]
-          if holder(race, turn, racer) == wave.cause and not is_counted[racer] {
+          if held_up_by(race, turn, racer) == wave.cause and not is_counted[racer] {
             expected.push(Catch { racer, spot: Spot { turn, square: step.square } })
             is_counted[racer] = true
           }
@@ -209,7 +211,7 @@ test "a wave's reach is how far behind its first stop it has stopped a commuter"
 
 // The move that a slow racer's loss in this turn is charged to, by the first rule that fits.
 fn charged(race: Replay, history: Timeline, turn: Int, racer: Int) -> Cause? {
-  if holder(race, turn, racer) is some(cause) { return cause }
+  if held_up_by(race, turn, racer) is some(cause) { return cause }
 
   if turn > 1 {
     (was, now) = (race[turn - 2][racer], race[turn - 1][racer])

@@ -31,9 +31,9 @@ pub type Ledger {
 
 pub fn Ledger.new() -> Ledger { Ledger {} }
 
-// Charges one turn's losses. `blame` has followed that turn already, and gave `holders`.
-pub fn Ledger.follow(edit self, before: Road, moves: Moves, blame: Blame, holders: [Cause?]) {
-  proved require holders.size == racer_count
+// Charges one turn's losses. `blame` has followed that turn already, and gave `held_up_by`.
+pub fn Ledger.follow(edit self, before: Road, moves: Moves, blame: Blame, held_up_by: [Cause?]) {
+  proved require held_up_by.size == racer_count
 
   // Each racer is charged for just the squares that it lost, and the earlier charges stand.
   claim every racer in 0..racer_count {
@@ -43,8 +43,8 @@ pub fn Ledger.follow(edit self, before: Road, moves: Moves, blame: Blame, holder
   claim @charges.size >= old @charges.size and @charges[..old @charges.size] == old @charges
 
   // The move that held a racer up has cost it something.
-  claim every racer, holder in holders {
-    if holder is some(cause) and blame.road.lost(racer) > 0 { has_cost(@charges, cause, racer) }
+  claim every racer, hold_up in held_up_by {
+    if hold_up is some(cause) and blame.road.lost(racer) > 0 { has_cost(@charges, cause, racer) }
   }
 
   for racer in 0..racer_count {
@@ -60,7 +60,7 @@ pub fn Ledger.follow(edit self, before: Road, moves: Moves, blame: Blame, holder
       none
     }
 
-    cause = holders[racer] else carried_on else blame.link_of(racer).cause
+    cause = held_up_by[racer] else carried_on else blame.link_of(racer).cause
     @charges.push(Charge { racer, cause, squares: cruising_speed - now.speed })
     @latest[racer] = cause
   }

@@ -1,6 +1,6 @@
 // Keeps the record of the waves. A cause becomes a wave once it has brought a commuter to a stop.
 import ./blame { Blame, Cause, Link, max_drift, max_turns }
-import ./car { Square }
+import ./car { Square, cruising_speed }
 import ./costs { Ledger, has_cost, total }
 import ./road { Racer, Road, racer_count }
 import ./timeline { Timeline, Turn }
@@ -123,8 +123,8 @@ pub fn Tracer.follow(edit self, turn: Turn) {
   }
 
   before = @blame.road
-  holders = @blame.follow(turn)
-  @ledger.follow(before, turn.moves, @blame, holders)
+  held_up_by = @blame.follow(turn)
+  @ledger.follow(before, turn.moves, @blame, held_up_by)
 
   cars = turn.road.cars
   for i in racer_count..cars.size {
@@ -136,12 +136,7 @@ pub fn Tracer.follow(edit self, turn: Turn) {
   for racer in 0..racer_count {
     invariant has_stops(@waves, @blame, cars.size) and keeps_stops(old @waves, @waves)
 
-    if holders[racer] is some(cause) { @note_catch(cause, racer, cars[racer].square) }
-
-    // A racer stays in a wave while that holds it, or while it's slow for no new reason.
-    is_slow_as_before =
-      holders[racer] is none and @blame.cause_of(racer) is some(own) and own.turn < @blame.turn
-    if holders[racer] != @caught_in[racer] and not is_slow_as_before { @caught_in[racer] = none }
+    @note_catch(racer, held_up_by[racer])
   }
 }
 
@@ -161,14 +156,30 @@ fn Tracer.note_stop(edit self, link: Link, square: Square) {
   }
 }
 
-fn Tracer.note_catch(edit self, cause: Cause, racer: Racer, square: Square) {
-  proved require @blame.turn > 0 and has_cost(@ledger.charges, cause, racer)
+// A racer is caught in a wave when one of its cars holds the racer up. That counts once, until the
+// racer has left the wave.
+fn Tracer.note_catch(edit self, racer: Racer, held_up_by: Cause?) {
+  proved require @blame.turn > 0
+  proved require if held_up_by is some(cause) { has_cost(@ledger.charges, cause, racer) }
   claim keeps_stops(old @waves, @waves)
 
-  if @caught_in[racer] == cause { return }
+  if @caught_in[racer] is some(wave) and not has_left(wave, racer, held_up_by, @blame) { return }
+  @caught_in[racer] = none
+
+  cause = held_up_by else return
   at = @waves.find_last_where(wave => wave.cause == cause) else return  // It stopped no commuter.
+  spot = Spot { turn: @blame.turn, square: @blame.road.cars[racer].square }
+  @waves[at].catches.push(Catch { racer, spot })
   @caught_in[racer] = cause
-  @waves[at].catches.push(Catch { racer, spot: Spot { turn: @blame.turn, square } })
+}
+
+// A racer leaves a wave when it's back at cruising speed, is held up by another move, or does
+// something new to be blamed for while that wave isn't holding it.
+fn has_left(wave: Cause, racer: Racer, held_up_by: Cause?, blame: Blame) -> Bool {
+  is_cruising = blame.road.cars[racer].speed >= cruising_speed
+  is_held_by_another = held_up_by is some(cause) and cause != wave
+  has_new_blame = blame.cause_of(racer)?.turn == blame.turn
+  is_cruising or is_held_by_another or (has_new_blame and held_up_by != wave)
 }
 
 pub fn Wave.first_turn(self) -> Size { @stops[0].turn }

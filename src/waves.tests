@@ -145,9 +145,9 @@ test "a brake or a dawdle is blamed at once only for a car that it made a differ
   for (history, _) in random_races(seed, calm) {
     var blame = Blame(history.start)
     for turn in history.turns {
-      holders = blame.follow(turn)
+      held_up_by = blame.follow(turn)
       for i, now in turn.road.cars {
-        for cause in [blame.cause_of(i), holders.get(i) else none].filter_map(each => each) {
+        for cause in [blame.cause_of(i), held_up_by.get(i) else none].filter_map(each => each) {
           if cause.turn < blame.turn or cause.act == :cutting_in or cause.author == i { continue }
           expect without_move(history, cause.turn, cause.author).cars[i] != now
         }
@@ -158,8 +158,8 @@ test "a brake or a dawdle is blamed at once only for a car that it made a differ
 
 // Returns what each car is put down to after one more turn, and what held each racer up in it.
 fn causes_after(take blame: Blame, moves: Moves) -> (List<Cause?>, List<Cause?>) {
-  holders = blame.follow(Turn { moves, road: blame.road.after(moves) })
-  (List.filled_by(blame.road.cars.size, i => blame.cause_of(i)), holders)
+  held_up_by = blame.follow(Turn { moves, road: blame.road.after(moves) })
+  (List.filled_by(blame.road.cars.size, i => blame.cause_of(i)), held_up_by)
 }
 
 test "a move that leaves the traffic as speeding up would have shifts no blame" (
