@@ -36,20 +36,24 @@ pub fn with_rivals(race: Race, player_move: Move) -> Moves {
   moves
 }
 
-// Takes a win if there's one in sight. Otherwise goes by its forecasts, unless it needs to get
-// going.
+// Takes a win if there's one in sight. Otherwise goes by its forecasts, unless it has to get going.
 pub fn choose(race: Race, racer: Racer) -> Move {
-  if winning_move(race, racer) is some(move) { return move }
+  winning_move(race, racer) else standstill_move(race, racer) else best_forecast(race, racer)
+}
 
-  // A computer driver never parks. Left to its forecasts, it would sometimes block the road for
-  // good.
+// Returns the move that a stopped driver has to make, if there is one. Left to its forecasts, it
+// would sometimes block the road for good, and they always expect a parked player to drive off.
+fn standstill_move(race: Race, racer: Racer) -> Move? {
   own = race.road().cars[racer]
-  if own.speed == 0 and own.room(race.road().cars) > 0 { return :faster }
+  if own.speed > 0 { return none }
 
-  // Nor does it wait behind a parked player, whom its forecasts always expect to drive off.
-  if own.speed == 0 and is_player_parked(race) and can_pull_out(own, race.road()) { return :lane }
+  has_room_ahead = own.room(race.road().cars) > 0
+  must_pull_out = not has_room_ahead
+    and own.lane == race.road().cars[player].lane
+    and is_player_parked(race)
+    and can_pull_out(own, race.road())
 
-  best_forecast(race, racer)
+  if has_room_ahead { :faster } else if must_pull_out { :lane } else { none }
 }
 
 fn is_player_parked(race: Race) -> Bool {
@@ -59,11 +63,9 @@ fn is_player_parked(race: Race) -> Bool {
   })
 }
 
-// Says whether a car is in the player's lane, with an empty square beside it and one ahead of that.
+// Says whether the square beside a car and the one ahead of that are both empty.
 fn can_pull_out(own: Car, road: Road) -> Bool {
-  own.lane == road.cars[player].lane
-    and not own.has_car_beside(road.cars)
-    and Car { ..own, lane: own.lane.other }.room(road.cars) > 0
+  not own.has_car_beside(road.cars) and Car { ..own, lane: own.lane.other }.room(road.cars) > 0
 }
 
 // Forecasts every pair of moves, and begins on the best pair. A tie goes to the earlier move.
@@ -98,6 +100,14 @@ fn winning_move(race: Race, racer: Racer) -> Move? {
   best
 }
 
+// A driver scores this much for each square of its own, and loses its spite for each of its best
+// rival's, so that spite can be a whole number.
+const own_square_score = 10
+
+// No turn of a forecast scores more than this, either way, so their sum fits in an Int. A distance
+// is below 1 << 51, since a race has at most 1 << 48 turns, and a square scores less than 1 << 5.
+const max_turn_score = 1 << 56
+
 // Adds up how well the racer stands after each turn, so that an early gain counts for more than a
 // late and less certain one. Once the race would be over, the standings stay as they are.
 fn prospects(race: Race, racer: Racer, future: Timeline) -> Int {
@@ -106,7 +116,7 @@ fn prospects(race: Race, racer: Racer, future: Timeline) -> Int {
   var distances = race.distances, score = 0
   for i, turn in future.turns {
     invariant every distance in distances { distance <= top_speed * (race.turn() + i) }
-    invariant score.abs() <= i * (1 << 56)
+    invariant score.abs() <= i * max_turn_score
 
     if not distances.any(distance => race.is_finish(distance)) {
       distances = driven(distances, turn.road)
@@ -117,7 +127,7 @@ fn prospects(race: Race, racer: Racer, future: Timeline) -> Int {
     (own, rival) = (distances[racer], best_rival(distances, racer))
     lead = max(own, rival)
     beyond = if race.is_finish(lead) { lead % ring_size } else { 0 }
-    score += 10 * (own - beyond) - driver_of(racer).spite * (rival - beyond)
+    score += own_square_score * (own - beyond) - driver_of(racer).spite * (rival - beyond)
   }
 
   score
