@@ -1,48 +1,14 @@
-// Tells the story of the waves: as news after each turn, and as the closing chart.
-import ./blame { Act, Cause }
+// Draws the closing chart: the waves in each lane, the table of waves and the table of costs.
+import ./blame { Cause }
 import ./car { Lane, ring_size }
 import ./costs { Charge, total }
-import ./driver { driver_of, player }
+import ./driver { driver_of }
+import ./news { beginning }
 import ./road { Racer, racer_count }
 import ./waves { Spot, Wave, fit_in }
 
 // A wave moves back one square in three turns, so at this scale it draws a diagonal.
 const turns_per_row = 3
-
-table verb(act: Act) -> Str {
-  :braking    => "braked"
-  :cutting_in => "cut in"
-  :dawdling   => "dawdled"
-}
-
-// Reports the waves that began in this turn, and the racers who were caught in one.
-pub fn news_lines(waves: [Wave], turn: Size) -> List<Text> {
-  var lines = List<Text>()
-  for i, wave in waves {
-    author = wave.cause.author
-    if wave.first_turn() == turn {
-      lines.push("  {driver_of(author).title} {verb(wave.cause.act)}, and started wave {i + 1}.")
-    }
-
-    for caught in wave.catches {
-      if caught.spot.turn != turn { continue }
-      whose = owner(author, caught.racer)
-      lines.push(
-        "  {driver_of(caught.racer).title} ran into {whose} wave {i + 1}, from turn {wave.cause.turn}."
-      )
-    }
-  }
-
-  lines
-}
-
-fn owner(author: Racer, caught: Racer) -> Text {
-  if author == player {
-    return if caught == player { "your own" } else { "your" }
-  }
-
-  if author == caught { "their own" } else { "{driver_of(author).title}'s" }
-}
 
 pub fn chart_lines(waves: [Wave], turns: Size) -> List<Text> {
   proved require fit_in(waves, turns)
@@ -117,10 +83,6 @@ fn table_lines(waves: [Wave]) -> List<Text> {
   }
 
   lines
-}
-
-fn beginning(wave: Wave) -> Text {
-  "{driver_of(wave.cause.author).title} {verb(wave.cause.act)}"
 }
 
 // Lists who a wave caught, as in "You x2, Bo".

@@ -1,32 +1,5 @@
-import ./helpers { charges_of, random_races, random_turns, traced }
+import ./helpers { charges_of, random_races, random_turns, traced, two_waves }
 import ./start { starting_road }
-import ./waves { Catch }
-
-fn spot(turn: Size, square: Int) -> Spot { Spot { turn, square } }
-
-// The player's wave crosses the end of the ring. Cy's stops just one commuter, for one turn.
-fn two_waves() -> List<Wave> {
-  [
-    Wave {
-      cause: Cause { author: 0, act: :braking, turn: 1, lane: :outer },
-      stops: [spot(1, 1), spot(3, 0), spot(4, 0), spot(6, 59), spot(7, 59)],
-      catches: [
-        Catch { racer: 2, spot: spot(4, 58) },
-        Catch { racer: 0, spot: spot(7, 58) },
-        Catch { racer: 2, spot: spot(7, 57) },
-      ],
-      first_place: -3,
-      rear_place: -5,
-    },
-    Wave {
-      cause: Cause { author: 3, act: :cutting_in, turn: 3, lane: :outer },
-      stops: [spot(4, 30)],
-      catches: [Catch { racer: 3, spot: spot(6, 29) }],
-      first_place: -1,
-      rear_place: -1,
-    },
-  ]
-}
 
 test "the chart draws each wave in its author's letter, and lists it" {
   expect chart_lines(two_waves(), 7)[2..] == [
@@ -46,16 +19,6 @@ test "the chart draws each wave in its author's letter, and lists it" {
 }
 
 expect chart_lines([], 0) == ["Nobody has started a wave."]
-
-test "the news covers just one turn" {
-  expect news_lines(two_waves(), 2) == []
-  expect news_lines(two_waves(), 4)
-    == ["  Bo ran into your wave 1, from turn 1.", "  Cy cut in, and started wave 2."]
-  expect news_lines(two_waves(), 6) == ["  Cy ran into their own wave 2, from turn 3."]
-  expect news_lines(two_waves(), 7)[0] == "  You ran into your own wave 1, from turn 1."
-}
-
-expect owner(1, 0) == "Ada's"
 
 fn is_in_cell(spot: Spot, first_turn: Int, square: Int) -> Bool {
   first_turn <= spot.turn < first_turn + 3 and spot.square == square
@@ -140,7 +103,8 @@ test "the costs of a race are in the right rows, and add up to the squares lost"
     charges = charges_of(history)
     var groups = List<(Text, List<Charge>)>()
     for i, wave in waves {
-      label = "{i + 1} {["You", "Ada", "Bo", "Cy"][wave.cause.author]} {verb(wave.cause.act)}"
+      verb = ["braked", "cut in", "dawdled"][Int(wave.cause.act)]
+      label = "{i + 1} {["You", "Ada", "Bo", "Cy"][wave.cause.author]} {verb}"
       groups.push((label, charges.filter(each => each.cause == wave.cause)))
     }
 

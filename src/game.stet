@@ -1,10 +1,11 @@
 // The conversation with the player: a line comes in, and lines go out.
 import big { Nat }
-import ./chart { chart_lines, cost_lines, news_lines }
+import ./chart { chart_lines, cost_lines }
 import ./command { parse_command }
 import ./costs { total }
 import ./driver { choose, player, with_rivals }
 import ./forecast { assumed_moves }
+import ./news { news_lines }
 import ./race { Laps, Race }
 import ./road { Move, Moves, racer_count }
 import ./start { CommuterCount, starting_road, usual_commuters }

@@ -1,11 +1,12 @@
 // Small roads and long races for the tests.
 import random
+import ./blame { Cause }
 import ./car { Car, Lane, Speed, Square }
 import ./costs { Charge }
 import ./road { Move, Moves, Road }
 import ./start { starting_road }
 import ./timeline { Timeline }
-import ./waves { Tracer, Wave }
+import ./waves { Catch, Spot, Tracer, Wave }
 
 pub fn inner(square: Square, speed: Speed = 3) -> Car { Car { lane: :inner, square, speed } }
 pub fn outer(square: Square, speed: Speed = 3) -> Car { Car { lane: :outer, square, speed } }
@@ -92,4 +93,30 @@ pub fn random_races(seed: u32, calm: u8) -> List<(Timeline, List<Wave>)> {
   }
 
   races
+}
+
+fn spot(turn: Size, square: Int) -> Spot { Spot { turn, square } }
+
+// The player's wave crosses the end of the ring. Cy's stops just one commuter, for one turn.
+pub fn two_waves() -> List<Wave> {
+  [
+    Wave {
+      cause: Cause { author: 0, act: :braking, turn: 1, lane: :outer },
+      stops: [spot(1, 1), spot(3, 0), spot(4, 0), spot(6, 59), spot(7, 59)],
+      catches: [
+        Catch { racer: 2, spot: spot(4, 58) },
+        Catch { racer: 0, spot: spot(7, 58) },
+        Catch { racer: 2, spot: spot(7, 57) },
+      ],
+      first_place: -3,
+      rear_place: -5,
+    },
+    Wave {
+      cause: Cause { author: 3, act: :cutting_in, turn: 3, lane: :outer },
+      stops: [spot(4, 30)],
+      catches: [Catch { racer: 3, spot: spot(6, 29) }],
+      first_place: -1,
+      rear_place: -1,
+    },
+  ]
 }
