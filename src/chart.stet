@@ -1,10 +1,9 @@
 // Draws the closing chart: the waves in each lane, the table of waves and the table of costs.
-import ./blame { Cause }
 import ./car { Lane, ring_size }
-import ./costs { Charge, total }
+import ./costs { Charge, cost_rows, lost_by }
 import ./driver { driver_of }
 import ./news { beginning }
-import ./road { Racer, racer_count }
+import ./road { racer_count }
 import ./waves { Spot, Wave, fit_in }
 
 // A wave moves back one square in three turns, so at this scale it draws a diagonal.
@@ -109,7 +108,7 @@ pub fn cost_lines(waves: [Wave], charges: [Charge]) -> List<Text> {
     cost_line("wave", "began when", titles),
   ]
 
-  for i, row in cost_rows(waves, charges) {
+  for i, row in cost_rows(waves.map(wave => wave.cause), charges) {
     if row.all(squares => squares == 0) { continue }
     cells = row.map(squares => "{squares}")
     lines.push(
@@ -123,40 +122,6 @@ pub fn cost_lines(waves: [Wave], charges: [Charge]) -> List<Text> {
 
   totals = List.filled_by(racer_count, racer => "{lost_by(racer, charges)}")
   lines + [cost_line("", "in all", totals)]
-}
-
-fn lost_by(racer: Racer, charges: [Charge]) -> Int {
-  claim result == total(charges, racer)
-
-  charges.filter(charge => charge.racer == racer).sum(charge => charge.squares)
-}
-
-// Adds up what each racer lost. There's a row for each wave, and then one for each author's moves
-// that aren't waves yet.
-fn cost_rows(waves: [Wave], charges: [Charge]) -> List<[Int; racer_count]> {
-  claim result.size == waves.size + racer_count
-
-  // No square is left out of the table, or is in it twice.
-  claim every racer in 0..racer_count { result.sum(row => row[racer]) == total(charges, racer) }
-
-  var wave_rows = Map<Cause, Size>()
-  for i, wave in waves { wave_rows[wave.cause] = i }
-
-  var rows = List.filled(waves.size + racer_count, [0; racer_count])
-  for done, charge in charges {
-    invariant every row in rows {
-      every squares in row { 0 <= squares <= 3 * done }
-    }
-
-    invariant every racer in 0..racer_count {
-      rows.sum(row => row[racer]) == total(charges[..done], racer)
-    }
-
-    row = wave_rows.get(charge.cause) else (waves.size + charge.cause.author)
-    rows[row][charge.racer] += charge.squares
-  }
-
-  rows
 }
 
 fn cost_line(number: Str, label: Str, cells: [Text]) -> Text {

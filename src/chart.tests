@@ -1,4 +1,6 @@
+import ./blame { Cause }
 import ./helpers { charges_of, random_races, random_turns, traced, two_waves }
+import ./road { Racer }
 import ./start { starting_road }
 
 test "the chart draws each wave in its author's letter, and lists it" {

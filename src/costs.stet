@@ -1,5 +1,5 @@
-// Charges each square that a racer loses to one move. This only watches the road, and never affects
-// it.
+// Charges each square that a racer loses to one move, and adds up the charges. This only watches
+// the road, and never affects it.
 //
 // A charge isn't always the cause that the racer carries. One who pulls out of a queue answers for
 // cutting in, but the squares that it loses in getting going again are still the queue's.
@@ -70,4 +70,38 @@ pub fn Ledger.follow(edit self, before: Road, moves: Moves, blame: Blame, held_u
 fn is_recovering(move: Move, before: Car, now: Car) -> Bool {
   was_held_up = before.is_held and before.speed < cruising_speed
   move == :faster or (was_held_up and now.lane != before.lane)
+}
+
+pub fn lost_by(racer: Racer, charges: [Charge]) -> Int {
+  claim result == total(charges, racer)
+
+  charges.filter(charge => charge.racer == racer).sum(charge => charge.squares)
+}
+
+// Adds up what each racer lost. There's a row for each wave, and then one for each author's moves
+// that aren't waves yet.
+pub fn cost_rows(wave_causes: [Cause], charges: [Charge]) -> List<[Int; racer_count]> {
+  claim result.size == wave_causes.size + racer_count
+
+  // No square is left out of the table, or is in it twice.
+  claim every racer in 0..racer_count { result.sum(row => row[racer]) == total(charges, racer) }
+
+  var wave_rows = Map<Cause, Size>()
+  for i, cause in wave_causes { wave_rows[cause] = i }
+
+  var rows = List.filled(wave_causes.size + racer_count, [0; racer_count])
+  for done, charge in charges {
+    invariant every row in rows {
+      every squares in row { 0 <= squares <= 3 * done }
+    }
+
+    invariant every racer in 0..racer_count {
+      rows.sum(row => row[racer]) == total(charges[..done], racer)
+    }
+
+    row = wave_rows.get(charge.cause) else (wave_causes.size + charge.cause.author)
+    rows[row][charge.racer] += charge.squares
+  }
+
+  rows
 }
