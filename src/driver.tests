@@ -24,7 +24,7 @@ test "spite counts against the best rival, and not the others" {
 // On these roads, a rival once stopped beside the player's queue and never moved again.
 test "the rivals finish even if the player parks" {
   var race = Race(starting_road(each(22, 50, 80)), 3)
-  while not race.is_over() {
+  while not race.has_finished() {
     expect race.turn() < 150
     race.play(with_rivals(race, :brake))
   }
@@ -35,7 +35,7 @@ type Opening = List<Move> where it.size <= 10
 
 // The player stops for good in its lane, and then makes these moves over and over.
 fn expect_rival_to_finish(take race: Race, stay: [StoppingMove; 3]) {
-  while not race.is_over() {
+  while not race.has_finished() {
     expect race.turn() < 150
     is_moving = race.road().cars[player].speed > 0
     race.play(with_rivals(race, if is_moving { :brake } else { stay[race.turn() % 3] }))
@@ -164,7 +164,7 @@ test "a rival pulls out just when the owner's rule says, and otherwise chooses a
 
 test "playing the traffic forward beats holding the pedal down" {
   var race = Race(starting_road(each(1, 2, 3)), 2)
-  while not race.is_over() { race.play(with_rivals(race, :faster)) }
+  while not race.has_finished() { race.play(with_rivals(race, :faster)) }
   expect not race.has_won(player)
 }
 
@@ -175,7 +175,7 @@ test "a leader who is three squares from the finish takes the win" {
   for _ in 0..16 { race.play([:hold; 4]) }
   expect race.distances == [55, 57, 55, 55]
 
-  while not race.is_over() { race.play([:faster, choose(race, 1), :hold, :hold]) }
+  while not race.has_finished() { race.play([:faster, choose(race, 1), :hold, :hold]) }
   expect race.has_won(1)
 }
 
@@ -188,7 +188,7 @@ fn would_win(take race: Race, racer: Racer, move: Move) -> Bool {
 test "a driver who can see a winning move makes one" (seed: u32, count: CommuterCount, calm: u8) {
   var race = Race(starting_road(seed, count), 1)
   for moves in random_turns(seed, calm) {
-    if race.is_over() { break }
+    if race.has_finished() { break }
     for racer in 0..racer_count {
       if Move.all.any(move => would_win(race, racer, move)) {
         expect would_win(race, racer, choose(race, racer))
@@ -205,7 +205,7 @@ fn turns_to_finish(racer: Racer, opening: [Move], is_choosing: Bool) -> Int {
   var cars: List<Car> = [outer(10, 0), outer(30, 0), outer(50, 0)]
   cars.insert(racer, inner(0))
   var race = Race(road_of(cars), 1)
-  while not race.is_over() {
+  while not race.has_finished() {
     var moves = [Move.hold; 4]
     moves[racer] = opening.get(race.turn())
       else if is_choosing { choose(race, racer) } else { :faster }

@@ -65,8 +65,8 @@ pub fn Game.new(seed: u32, laps: Laps, commuters: CommuterCount = usual_commuter
   Game { race: Race(start, laps), tracer: Tracer(start) }
 }
 
-pub fn Game.has_finished(self) -> Bool { @race.is_over() }
-pub fn Game.is_over(self) -> Bool { @has_quit or @has_finished() }
+pub fn Game.has_finished(self) -> Bool { @race.has_finished() }
+pub fn Game.is_racing(self) -> Bool { not @has_quit and not @has_finished() }
 
 pub fn Game.opening(self) -> List<Text> { help_lines() + [""] + view.road_lines(@race.road()) }
 
@@ -106,7 +106,7 @@ fn Game.chart(self) -> List<Text> {
 fn Game.drive(edit self, moves: [Move]) -> List<Text> {
   var lines = List<Text>()
   for move in moves {
-    if @race.is_over() { break }
+    if @race.has_finished() { break }
     @play(with_rivals(@race, move))
     lines += @latest_turn_lines()
   }
@@ -117,7 +117,7 @@ fn Game.drive(edit self, moves: [Move]) -> List<Text> {
 // Keeps only this many turns. They're traced afresh, so the others leave no mark on waves or costs.
 fn Game.go_back(edit self, kept: Int) -> List<Text> {
   claim if 0 <= kept < (old @race).turn() {
-    @race.history.turns == (old @race.history.turns)[..kept] and not @race.is_over()
+    @race.history.turns == (old @race.history.turns)[..kept] and not @race.has_finished()
   } else {
     self == old self
   }
@@ -139,7 +139,7 @@ fn Game.look(self, plan: [Move]) -> List<Text> {
   var lines: List<Text> = ["Forecast. The moves that you didn't give are only guesses."]
   drawn = max(plan.size, drawn_turns)
   for ahead in 0..drawn + outlook_turns {
-    if future.race.is_over() { break }
+    if future.race.has_finished() { break }
     future.play(assumed_moves(future.race.road(), player, plan.get(ahead)))
     turn = future.race.turn()
     if ahead < drawn {
@@ -155,7 +155,7 @@ fn Game.look(self, plan: [Move]) -> List<Text> {
 }
 
 fn Game.play(edit self, moves: Moves) {
-  proved require not @race.is_over()
+  proved require not @race.has_finished()
 
   @race.play(moves)
   @tracer.follow(@race.history.turns[@race.turn() - 1])

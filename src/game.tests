@@ -59,7 +59,7 @@ test "a forecast says who will meet a wave, and stops at the finish" {
   lines = game.respond("look b")
   expect lines.has("~   Turn 8: You ran into Ada's wave 2, from turn 4.")
   expect lines.has("~ Squares driven by turn 15: Ada 61, Bo 60, Cy 50, You 41")
-  expect not game.is_over()
+  expect game.is_racing()
 }
 
 test "rivals do the same whatever the player types, even later on the line" (
@@ -160,7 +160,7 @@ test "the closing chart has all the waves and costs of the race that was driven"
 
 test "when the computer drives for you, it steers your car" {
   var game = Game(each(1, 2, 3), 1)
-  while not game.is_over() {
+  while game.is_racing() {
     expected = choose(game.race, player)
     _ = game.watch_turn()
     expect game.race.history.turns.last()?.moves[player] == expected

@@ -40,7 +40,7 @@ fn play(edit game: Game) {
 
 // The end of the input counts as quitting.
 fn play_race(edit game: Game, edit input: io.Reader) {
-  while not game.is_over() {
+  while game.is_racing() {
     print(game.prompt())
     line = input.read_line() else return
     print(game.respond(line.utf8_lossy()))
@@ -68,7 +68,7 @@ fn main() -> u8 {
   print(game.opening())
 
   if options.watch {
-    while not game.is_over() { print(game.watch_turn()) }
+    while game.is_racing() { print(game.watch_turn()) }
     print(game.closing())
   } else {
     play(edit game) catch e { return io.report(1, "jam: {e}") }

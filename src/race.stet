@@ -35,10 +35,10 @@ pub fn Race.is_finish(self, distance: Size) -> Bool {
   distance / ring_size >= @laps
 }
 
-pub fn Race.is_over(self) -> Bool { @distances.any(distance => @is_finish(distance)) }
+pub fn Race.has_finished(self) -> Bool { @distances.any(distance => @is_finish(distance)) }
 
 pub fn Race.play(edit self, moves: Moves) {
-  proved require not @is_over()
+  proved require not @has_finished()
   claim @laps == old @laps and @turn() == (old self).turn() + 1
   claim @road() == (old self).road().after(moves)
   claim @history.start == old @history.start
@@ -52,7 +52,7 @@ pub fn Race.play(edit self, moves: Moves) {
 pub fn Race.rewind(edit self, kept: Size) {
   proved require kept < @turn()
   claim @laps == old @laps and @history.start == old @history.start
-  claim @history.turns == (old @history.turns)[..kept] and not @is_over()
+  claim @history.turns == (old @history.turns)[..kept] and not @has_finished()
 
   while @turn() > kept { @take_back() }
 }
@@ -75,9 +75,9 @@ pub fn Race.has_won(self, racer: Racer) -> Bool {
     == (@distances[racer] >= @laps * ring_size
       and every other in 0..racer_count { @distances[other] <= @distances[racer] })
 
-  @is_over() and @place(racer) == 1
+  @has_finished() and @place(racer) == 1
 }
 
 pub proof fn a_finished_race_has_a_winner(race: Race) {
-  claim race.is_over() == any racer in 0..racer_count { race.has_won(racer) }
+  claim race.has_finished() == any racer in 0..racer_count { race.has_won(racer) }
 }

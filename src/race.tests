@@ -4,7 +4,7 @@ import ./helpers { inner, outer, road_of }
 fn steady_race(speeds: [Int; 4]) -> Race {
   cars = [inner(0, speeds[0]), outer(0, speeds[1]), inner(30, speeds[2]), outer(30, speeds[3])]
   var race = Race(road_of(cars), 1)
-  while not race.is_over() { race.play([:hold; 4]) }
+  while not race.has_finished() { race.play([:hold; 4]) }
   race
 }
 

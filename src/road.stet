@@ -244,7 +244,7 @@ proof fn racer_gains_room(road: Road, moves: Moves, racer: Int, next: Size) {
       + if next < racer_count { 0 } else { commuted[next].speed }
 }
 
-pub spec fn brakes_or_cuts_in(road: Road, moves: Moves, now: [Car], i: Size) -> Bool {
+spec fn brakes_or_cuts_in(road: Road, moves: Moves, now: [Car], i: Size) -> Bool {
   i < racer_count and i < now.size and (moves[i] == :brake or now[i].lane != road.cars[i].lane)
 }
 

@@ -38,7 +38,7 @@ test "a blocked lane change is shown before and after it's tried" {
 fn steady_result(speeds: [Int; 4]) -> List<Text> {
   cars = [inner(0, speeds[0]), outer(0, speeds[1]), inner(30, speeds[2]), outer(30, speeds[3])]
   var race = Race(road_of(cars), 1)
-  while not race.is_over() { race.play([:hold; 4]) }
+  while not race.has_finished() { race.play([:hold; 4]) }
   result_lines(race)
 }
 
