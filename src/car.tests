@@ -1,5 +1,4 @@
-fn inner(square: Square) -> Car { Car { lane: :inner, square } }
-fn outer(square: Square) -> Car { Car { lane: :outer, square } }
+import ./helpers { inner, outer }
 
 expect inner(10).gap_to(inner(11)) == 0
 expect inner(58).gap_to(inner(1)) == 2

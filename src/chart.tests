@@ -1,5 +1,5 @@
 import ./blame { Cause }
-import ./helpers { charges_of, random_races, random_turns, traced, two_waves }
+import ./helpers { charges_of, racer_names, random_races, random_turns, traced, two_waves }
 import ./road { Racer }
 import ./start { starting_road }
 
@@ -69,7 +69,7 @@ test "the chart of a race has each wave in its own lane, letter and number" (see
 
   for i, row in lines.last_items(waves.size) {
     cause = waves[i].cause
-    expect row.trim().starts_with("{i + 1}  {["You", "Ada", "Bo", "Cy"][cause.author]} ")
+    expect row.trim().starts_with("{i + 1}  {racer_names[cause.author]} ")
   }
 }
 
@@ -106,12 +106,12 @@ test "the costs of a race are in the right rows, and add up to the squares lost"
     var groups = List<(Text, List<Charge>)>()
     for i, wave in waves {
       verb = ["braked", "cut in", "dawdled"][Int(wave.cause.act)]
-      label = "{i + 1} {["You", "Ada", "Bo", "Cy"][wave.cause.author]} {verb}"
+      label = "{i + 1} {racer_names[wave.cause.author]} {verb}"
       groups.push((label, charges.filter(each => each.cause == wave.cause)))
     }
 
     waveless = charges.filter(each => waves.all(wave => wave.cause != each.cause))
-    for author, name in ["You", "Ada", "Bo", "Cy"] {
+    for author, name in racer_names {
       groups.push(("{name}, no wave", waveless.filter(each => each.cause.author == author)))
     }
 

@@ -1,6 +1,6 @@
 import random
 import ./car { Lane }
-import ./helpers { inner, outer, random_turns, road_of, solo_road }
+import ./helpers { FewMoves, inner, outer, random_turns, road_of, solo_road }
 import ./start { CommuterCount, starting_road }
 
 test "on an open road, a driver speeds up" {
@@ -31,7 +31,6 @@ test "the rivals finish even if the player parks" {
 }
 
 type StoppingMove = Move where it is :hold | :slower | :brake
-type Opening = List<Move> where it.size <= 10
 
 // The player stops for good in its lane, and then makes these moves over and over.
 fn expect_rival_to_finish(take race: Race, stay: [StoppingMove; 3]) {
@@ -47,7 +46,7 @@ fn expect_rival_to_finish(take race: Race, stay: [StoppingMove; 3]) {
 test "if the player stops for good in one lane, a rival finishes" (
   seed: u32,
   count: CommuterCount,
-  opening: Opening,
+  opening: FewMoves,
   stay: [StoppingMove; 3],
 ) {
   var race = Race(starting_road(seed, count), 2)

@@ -1,5 +1,5 @@
 import ./forecast { forecast }
-import ./helpers { charges_of, random_turns, traced }
+import ./helpers { FewMoves, charges_of, racer_names, random_turns, traced }
 
 type Letter = f | h | l | s | b
 
@@ -104,15 +104,14 @@ fn reported_race(take game: Game, plan: [Move]) -> List<Text> {
   }
 
   if not later.is_empty() { lines += ["", "Later:"] + later }
-  names = ["You", "Ada", "Bo", "Cy"]
-  totals =
-    [0, 1, 2, 3].sorted_by(racer => -driven[racer]).map(racer => "{names[racer]} {driven[racer]}")
+  totals = [0, 1, 2, 3]
+    .sorted_by(racer => -driven[racer])
+    .map(racer => "{racer_names[racer]} {driven[racer]}")
 
   lines + ["", "Squares driven by turn {last_turn}: {totals.join(", ")}"]
 }
 
 type FewLaps = Int where 1 <= it <= 3
-type FewMoves = List<Move> where it.size <= 10
 
 test "every line of a forecast is what a race with the same moves reports" (
   seed: u32,

@@ -3,10 +3,16 @@ import random
 import ./blame { Cause }
 import ./car { Car, Lane, Speed, Square }
 import ./costs { Charge }
+import ./race { Race }
 import ./road { Move, Moves, Road }
 import ./start { starting_road }
 import ./timeline { Timeline }
 import ./waves { Catch, Spot, Tracer, Wave }
+
+// These are written out, so that a test doesn't take them from the code that it checks.
+pub const racer_names: List<Text> = ["You", "Ada", "Bo", "Cy"]
+
+pub type FewMoves = List<Move> where it.size <= 10
 
 pub fn inner(square: Square, speed: Speed = 3) -> Car { Car { lane: :inner, square, speed } }
 pub fn outer(square: Square, speed: Speed = 3) -> Car { Car { lane: :outer, square, speed } }
@@ -20,6 +26,14 @@ pub fn solo_road(racer: Car, commuters: [Car]) -> Road {
 }
 
 pub fn solo(move: Move) -> Moves { [move, :hold, :hold, :hold] }
+
+// Plays one lap on an empty road, where each racer holds its starting speed.
+pub fn steady_race(speeds: [Int; 4]) -> Race {
+  cars = [inner(0, speeds[0]), outer(0, speeds[1]), inner(30, speeds[2]), outer(30, speeds[3])]
+  var race = Race(road_of(cars), 1)
+  while not race.has_finished() { race.play([:hold; 4]) }
+  race
+}
 
 // Plays these turns, and then `more` in which every racer speeds up.
 pub fn traced(start: Road, turns: [Moves], more: Size = 0) -> (Timeline, List<Wave>) {

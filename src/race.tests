@@ -1,12 +1,4 @@
-import ./helpers { inner, outer, road_of }
-
-// Plays one lap on an empty road, where each racer holds its starting speed.
-fn steady_race(speeds: [Int; 4]) -> Race {
-  cars = [inner(0, speeds[0]), outer(0, speeds[1]), inner(30, speeds[2]), outer(30, speeds[3])]
-  var race = Race(road_of(cars), 1)
-  while not race.has_finished() { race.play([:hold; 4]) }
-  race
-}
+import ./helpers { inner, outer, road_of, steady_race }
 
 fn winners(race: Race) -> List<Int> { [0, 1, 2, 3].filter(racer => race.has_won(racer)) }
 

@@ -1,4 +1,4 @@
-import ./helpers { inner, outer, road_of, solo, solo_road }
+import ./helpers { inner, outer, road_of, solo, solo_road, steady_race }
 import ./start { starting_road }
 
 test "the road shows racers by letter, and commuters by how fast they're going" {
@@ -35,21 +35,14 @@ test "a blocked lane change is shown before and after it's tried" {
   expect turn_lines(race.history, 1)[0] == "Turn 1: You lane (blocked), Ada hold, Bo hold, Cy hold"
 }
 
-fn steady_result(speeds: [Int; 4]) -> List<Text> {
-  cars = [inner(0, speeds[0]), outer(0, speeds[1]), inner(30, speeds[2]), outer(30, speeds[3])]
-  var race = Race(road_of(cars), 1)
-  while not race.has_finished() { race.play([:hold; 4]) }
-  result_lines(race)
-}
-
 test "the result names every winner, and lists the racers in order" {
-  expect steady_result([3, 4, 4, 5]) == [
+  expect result_lines(steady_race([3, 4, 4, 5])) == [
     "Cy wins in 12 turns!",
     "Squares driven: Cy 60, Ada 48, Bo 48, You 36",
     "Your moves: hhhhhhhhhhhh",
   ]
-  expect steady_result([5, 4, 4, 4])[0] == "You win in 12 turns!"
-  expect steady_result([5, 5, 4, 4])[0] == "You and Ada tie for the win in 12 turns!"
+  expect result_lines(steady_race([5, 4, 4, 4]))[0] == "You win in 12 turns!"
+  expect result_lines(steady_race([5, 5, 4, 4]))[0] == "You and Ada tie for the win in 12 turns!"
 }
 
 test "the result gives the player's moves, once there are any" {
