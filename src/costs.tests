@@ -1,4 +1,6 @@
+import ./blame_model { Replay, blamed, held_up_by, replay }
 import ./helpers { charges_of, inner, outer, random_races, road_of, solo, traced }
+import ./timeline { Timeline }
 
 // Lists the player's losses as the author and turn of the move that's charged, and the squares.
 fn player_losses(start: Road, turns: [Moves]) -> List<(Int, Int, Int)> {
@@ -93,5 +95,39 @@ test "a wave doesn't catch a racer again who has only been trying to get clear o
         }
       }
     }
+  }
+}
+
+// The move that a slow racer's loss in this turn is charged to, by the first rule that fits.
+fn charged(race: Replay, history: Timeline, turn: Int, racer: Int) -> Cause? {
+  if held_up_by(race, turn, racer) is some(cause) { return cause }
+
+  if turn > 1 {
+    (was, now) = (race[turn - 2][racer], race[turn - 1][racer])
+    if history.turns[turn - 1].moves[racer] == :faster
+        or (now.lane != was.lane and was.is_held_up) {
+      expect was.speed < 3
+      return charged(race, history, turn - 1, racer)
+    }
+  }
+
+  own = blamed(race, turn, racer)
+  expect own?.author == racer
+  own
+}
+
+test "each lost square is charged to the move that the model traces it to" (seed: u32, calm: u8) {
+  for (history, _) in random_races(seed, calm) {
+    race = replay(history)
+    var expected = List<Charge>()
+    for i, turn in race {
+      for racer, step in turn[..4] {
+        if step.speed >= 3 { continue }
+        cause = charged(race, history, i + 1, racer) else panic("one of the rules fits")
+        expected.push(Charge { racer, cause, squares: 3 - step.speed })
+      }
+    }
+
+    expect charges_of(history) == expected
   }
 }

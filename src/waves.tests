@@ -1,3 +1,4 @@
+import ./blame_model { Replay, brought, held_up_by, inherited, replay, shown, shows_move }
 import ./car { Car, Lane }
 import ./helpers { inner, outer, random_races, random_turns, road_of, solo, traced }
 import ./road { Move, Moves }
@@ -309,4 +310,79 @@ test "a cut-in isn't put down to a rival ahead who only stops in the same turn" 
 
   (_, waves) = traced(start, turns)
   expect waves.last()?.cause == Cause { author: 1, act: :cutting_in, turn: 4, lane: :inner }
+}
+
+// A catch counts once, until the racer is back at 3, takes on another wave, or does something new
+// to be blamed for while that wave isn't holding it.
+fn ends_catch(race: Replay, turn: Int, racer: Int, wave: Cause) -> Bool {
+  step = race[turn - 1][racer]
+  takes_on_another = inherited(race, turn, racer) is some(other) and other != wave
+  does_something_new = step.act is not none and brought(race, turn, racer) == step.act
+  step.speed >= 3
+    or takes_on_another
+    or (does_something_new and held_up_by(race, turn, racer) != wave)
+}
+
+test "a wave's catches are the times that one of its cars held up a racer" (seed: u32, calm: u8) {
+  for (history, waves) in random_races(seed, calm) {
+    race = replay(history)
+    for wave in waves {
+      var expected = List<Catch>(), is_counted = [false; 4]
+      for turn in wave.first_turn()..=race.size {
+        for racer in 0..4 {
+          step = race[turn - 1][racer]
+          if held_up_by(race, turn, racer) == wave.cause and not is_counted[racer] {
+            expected.push(Catch { racer, spot: Spot { turn, square: step.square } })
+            is_counted[racer] = true
+          }
+
+          if ends_catch(race, turn, racer, wave.cause) { is_counted[racer] = false }
+        }
+      }
+
+      expect wave.catches == expected
+    }
+  }
+}
+
+// These two count the squares from an act to a car, by the route that `shown` and `blamed` take.
+fn shown_place(race: Replay, turn: Int, car: Int) -> Int {
+  step = race[turn - 1][car]
+  if car < 4 and step.is_queueing and shown(race, turn, step.ahead) is not none {
+    return shown_place(race, turn, step.ahead) - step.squares_to_ahead
+  }
+
+  if shows_move(step) { return 0 }
+  blamed_place(race, turn - 1, car) + step.speed
+}
+
+fn blamed_place(race: Replay, turn: Int, car: Int) -> Int {
+  step = race[turn - 1][car]
+  if car < 4 and step.ahead >= 4 and inherited(race, turn, car) is not none {
+    blamed_place(race, turn, step.ahead) - step.squares_to_ahead
+  } else if inherited(race, turn, car) is not none {
+    shown_place(race, turn, step.ahead) - step.squares_to_ahead
+  } else if brought(race, turn, car)?.turn == turn {
+    0
+  } else {
+    blamed_place(race, turn - 1, car) + step.speed
+  }
+}
+
+test "a wave's reach is how far behind its first stop it has stopped a commuter" (
+  seed: u32,
+  calm: u8,
+) {
+  for (history, waves) in random_races(seed, calm) {
+    race = replay(history)
+    for wave in waves {
+      places = wave.stops.map(spot => {
+        car = history.road_at(spot.turn).cars
+          .find_where(each => each.lane == wave.cause.lane and each.square == spot.square)
+        blamed_place(race, spot.turn, car else panic("a stop is where a car stood"))
+      })
+
+      expect wave.reach() == places.map(place => places[0] - place).max()
+    }
+  }
 }
