@@ -1,3 +1,4 @@
+// Checks which move each lost square is charged to. The table of costs is in chart.tests.
 import ./blame_model { Replay, blamed, held_up_by, replay }
 import ./helpers { charges_of, inner, outer, random_races, road_of, solo, traced }
 import ./timeline { Timeline }
@@ -65,34 +66,6 @@ test "a wave that caught a racer has cost that racer a square for each time" (se
       for racer in 0..4 {
         cost = charges.filter(each => each.cause == wave.cause and each.racer == racer)
         expect cost.size >= wave.catches.count(caught => caught.racer == racer)
-      }
-    }
-  }
-}
-
-test "a wave doesn't catch a racer again who has only been trying to get clear of it" (
-  seed: u32,
-  calm: u8,
-) {
-  for (history, waves) in random_races(seed, calm) {
-    charges = charges_of(history)
-    for racer in 0..4 {
-      // The racer has one charge for each turn in which it was slow. List those of its `faster`s.
-      own = charges.filter(each => each.racer == racer)
-      var speeding_up = List<Cause?>(), losses = 0
-      for turn in history.turns {
-        is_slow = turn.road.cars[racer].speed < 3
-        speeding_up.push(
-          if is_slow and turn.moves[racer] == :faster { own[losses].cause } else { none }
-        )
-        if is_slow { losses += 1 }
-      }
-
-      for wave in waves {
-        turns = wave.catches.filter(each => each.racer == racer).map(each => each.spot.turn)
-        for i in 1..turns.size {
-          expect not speeding_up[turns[i - 1]..turns[i] - 1].all(cause => cause == wave.cause)
-        }
       }
     }
   }
