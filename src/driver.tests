@@ -21,7 +21,8 @@ test "spite counts against the best rival, and not the others" {
   expect prospects(race, 3, future) == 10 * 3 - 7 * 5
 }
 
-// On these roads, a rival once stopped beside the player's queue and never moved again.
+// On these roads, a rival who went only by its forecasts would stop beside the player's queue for
+// good.
 test "the rivals finish even if the player parks" {
   var race = Race(starting_road(each(22, 50, 80)), 3)
   while not race.has_finished() {
@@ -121,7 +122,7 @@ fn is_empty(road: Road, lane: Lane, square: Int) -> Bool {
   not road.cars.any(each => each.lane == lane and each.square == square % 60)
 }
 
-test "a rival pulls out just when the owner's rule says, and otherwise chooses as it always has" (
+test "a stopped rival moves off or pulls out just when it has to, and otherwise goes by forecasts" (
   seed: u32,
   count: CommuterCount,
 ) {

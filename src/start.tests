@@ -37,7 +37,9 @@ test "one tap of the brakes leaves a jam that's still there three laps later" (s
   }
 }
 
-test "sixteen commuters start as they did before the count could be chosen" (seed: u64) {
+test "sixteen commuters start three squares apart in alternate lanes, each nudged in turn" (
+  seed: u64,
+) {
   var rng = random.new(seed), cars: List<Car> = [inner(0), outer(15), inner(30), outer(45)]
   for square in 0..60 by 3 {
     if square % 15 == 0 { continue }
@@ -48,7 +50,7 @@ test "sixteen commuters start as they did before the count could be chosen" (see
   expect starting_road(seed).cars == cars and starting_road(seed, 16).cars == cars
 }
 
-// Deals the commuters and spaces them evenly, in the owner's words, and reads them off the road.
+// Deals the commuters and spaces them evenly, as NOTES.md says, and reads them off the road.
 fn places(count: Int) -> List<Car> {
   racers = [inner(0), outer(15), inner(30), outer(45)]
   var hands = [0; 4], unsorted = List<Car>(), cars = List<Car>()
