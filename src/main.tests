@@ -24,6 +24,18 @@ fn expect_transcript(options: Str, input: Str, file: Str) {
   with_game(() => { expect output_of(options, input) == transcript(file) })
 }
 
+// ---- The example in README.md
+
+const readme: [u8] = embed "../README.md"
+
+test "README.md shows all that its first race prints after the help" with scenarios {
+  with_game(() => {
+    text = readme.utf8_lossy()
+    shown = text.split_text("```text\n").list()[1..].map(block => "{block.cut_text("```").0}")
+    expect output_of("--seed 7", "brake\nff\nquit\n").ends_with("take you.\n\n{shown.join("\n")}")
+  })
+}
+
 // ---- The options
 
 test "a seed repeats a race, and a race without one says which it drew" with scenarios {
