@@ -57,7 +57,7 @@
 ### Blame
 Each car below speed 3 is put down to one racer's move: a brake, a cut-in or a dawdle, which is
 staying below 3 by choice. The waves, the catches and the costs all go by this.
-- A car that's held up is put down to the same move as the car ahead. A stopped commuter stays with
+- A car that's held up takes on the car ahead's move, if there is one. A stopped commuter stays with
   the move that stopped it until it moves, whoever acts ahead of it.
 - So a racer in a queue, with no room to go faster, only passes on that queue's move. It passes on
   what had slowed the commuter ahead before this turn. What slows that commuter in this turn reaches
